@@ -1,0 +1,42 @@
+// The minutes that the player chooses for each route, and the times at each stop that follow.
+import ./clock { Minute, Time }
+import ./town { Line, Route, Stop, TravelMinutes }
+
+pub type Direction = out | back
+
+// When a bus leaves its first stop, and how long it waits at each stop before its last.
+pub data Timing { departs: Minute, waits: List<Minute> }
+
+// A route with its times, which are the same every hour.
+pub data Service { route: Route, out: Timing, back: Timing }
+  where out.waits.size == route.drives.size - 1 and back.waits.size == route.drives.size - 1
+
+pub type Timetable = List<Service>
+
+// A service in one direction, with its stops in the order that the bus reaches them. Its times are
+// those of the bus that sets off in the first hour of the day.
+pub data Run { line: Line, stops: List<Stop>, drives: List<TravelMinutes>, timing: Timing }
+  where stops.size == drives.size + 1 and timing.waits.size == drives.size - 1
+
+pub fn Service.run(self, direction: Direction) -> Run {
+  Route { line, stops, drives } = @route
+  match direction {
+    :out => Run { line, stops, drives, timing: @out }
+    :back => Run { line, stops: stops.reversed(), drives: drives.reversed(), timing: @back }
+  }
+}
+
+// The position of the last stop.
+pub fn Run.last(self) -> Size { @drives.size }
+
+pub fn Run.leaves(self, stop: Size) -> Time {
+  require stop < @last()
+
+  @timing.departs + @drives[..stop].sum() + @timing.waits[..stop].sum()
+}
+
+pub fn Run.arrives(self, stop: Size) -> Time {
+  require 1 <= stop <= @last()
+
+  @leaves(stop - 1) + @drives[stop - 1]
+}
