@@ -6,7 +6,8 @@ import io
 import screen_io { ScreenIo }
 import terminal
 import extra/term_ui as ui
-import ./timetable { Service, Timetable, Timing }
+import ./editor { Editor }
+import ./timetable { Service, Timing }
 import ./town { Route }
 import ./view
 
@@ -23,10 +24,10 @@ const red = Service {
 }
 
 fn play() -> ui.Ending {
-  var timetable: Timetable = [red]
+  var editor = Editor([red])
   (ending, received) = terminal.full_screen(time_to_stop, screen => with ScreenIo = screen.io() {
-    ui.run(edit timetable, (edit draft, edit provider) => with ui.View = edit provider {
-      view.show(draft)
+    ui.run(edit editor, (edit draft, edit provider) => with ui.View = edit provider {
+      view.show(edit draft)
     })
   })
 

@@ -3,7 +3,8 @@ import extra/tui { Color, Run, Style }
 import ./town { Line }
 
 pub const muted = Style { dim: true }
-pub const strong = Style { bold: true }
+pub const editable = Style { bold: true, underline: true }
+pub const selected = Style { bold: true, reverse: true }
 
 table line_color(line: Line) -> Color {
   :red   => :numbered(203)

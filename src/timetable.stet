@@ -26,6 +26,22 @@ pub fn Service.run(self, direction: Direction) -> Run {
   }
 }
 
+// The number that the player chooses for a stop: the departure minute at a run's first stop, and
+// the wait at a later one.
+pub fn Service.setting(self, direction: Direction, stop: Size) -> Minute {
+  timing = if direction is :out { @out } else { @back }
+  if stop == 0 { timing.departs } else { timing.waits[stop - 1] }
+}
+
+pub fn Service.set(edit self, direction: Direction, stop: Size, minutes: Minute) {
+  match (direction, stop) {
+    (:out, 0) => @out.departs = minutes
+    (:out, _) => @out.waits[stop - 1] = minutes
+    (:back, 0) => @back.departs = minutes
+    (:back, _) => @back.waits[stop - 1] = minutes
+  }
+}
+
 // The position of the last stop.
 pub fn Run.last(self) -> Size { @drives.size }
 

@@ -2,35 +2,55 @@
 import extra/term_ui as ui
 import extra/tui
 import ./clock { minute_text }
-import ./styles { line_style, muted, span, strong }
-import ./timetable { Direction, Run, Timetable }
+import ./editor { Editor }
+import ./styles { editable, line_style, muted, selected, span }
+import ./timetable { Direction, Run }
 
-pub fn show(timetable: Timetable) {
-  for service in timetable {
+pub fn show(editor: Editor) {
+  for index, service in editor.timetable {
     for direction in Direction.all {
       run = service.run(direction)
       title = if direction is :out { run.line.title } else { "" }
       label = span(title.pad_end(6), line_style(run.line))
-      ui.styled_text([label] + stop_cells(run), wraps: false)
+      is_on_row = editor.cursor.service == index and editor.cursor.direction == direction
+      cells = stop_cells(run, if is_on_row { editor.cursor.stop } else { none })
+      ui.styled_text([label] + cells, wraps: false)
     }
   }
 }
 
-fn stop_cells(run: Run) -> List<tui.Run> {
+fn stop_cells(run: Run, cursor: Size?) -> List<tui.Run> {
   var cells = List<tui.Run>()
   for at, stop in run.stops {
     if at > 0 { cells.push(span(" ▸ ", line_style(run.line))) }
     cells.push(span(stop.title.pad_end(7)))
+    setting_style = if cursor == at { selected } else { editable }
     if at == 0 {
-      cells.push(span(minute_text(run.leaves(at)), strong))
+      cells.push(span(minute_text(run.leaves(at)), setting_style))
     } else if at == run.last() {
       cells.push(span(minute_text(run.arrives(at)), muted))
     } else {
       cells.push(span("{minute_text(run.arrives(at))} ", muted))
-      cells.push(span("+{run.timing.waits[at - 1]}".pad_end(3), strong))
-      cells.push(span(minute_text(run.leaves(at)), muted))
+      wait = "+{run.timing.waits[at - 1]}"
+      cells.push(span(wait, setting_style))
+      cells.push(span(minute_text(run.leaves(at)).pad_start(6 - wait.size), muted))
     }
   }
 
   cells
+}
+
+pub fn handle_keys(edit editor: Editor) {
+  if ui.is_pressed(:up) or ui.is_pressed(:char('k')) { editor.move(rows: -1) }
+  if ui.is_pressed(:down) or ui.is_pressed(:char('j')) { editor.move(rows: 1) }
+  if ui.is_pressed(:left) or ui.is_pressed(:char('h')) { editor.move(stops: -1) }
+  if ui.is_pressed(:right) or ui.is_pressed(:char('l')) { editor.move(stops: 1) }
+  if ui.is_pressed(:char('+')) or ui.is_pressed(:char('=')) { editor.nudge(1) }
+  if ui.is_pressed(:char('-')) { editor.nudge(-1) }
+  if ui.is_pressed(:char(']')) { editor.nudge(5) }
+  if ui.is_pressed(:char('[')) { editor.nudge(-5) }
+  if ui.is_pressed(:char('u')) { editor.undo() }
+  for digit, char in "0123456789".char_list() {
+    if ui.is_pressed(:char(char)) { editor.type_digit(digit) }
+  }
 }

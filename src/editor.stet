@@ -1,0 +1,71 @@
+// A timetable that the player is editing, with a cursor and undo.
+import ./clock { Minute, hour, minute_of }
+import ./timetable { Direction, Timetable }
+
+// One of the numbers that the player chooses. `stop` counts along the run.
+pub data Cell { service: Size = 0, direction: Direction = :out, stop: Size = 0 }
+
+type Version { timetable: Timetable, cursor: Cell }
+
+pub type Editor {
+  pub readonly timetable: Timetable,
+  pub readonly cursor: Cell = Cell {},
+  past: List<Version> = [],
+  typing: Typing? = none,
+}
+
+// A digit that a second may follow, and how many versions there were to undo before it was typed.
+type Typing { tens: Minute, past_size: Size }
+
+pub fn Editor.new(take timetable: Timetable) -> Editor { Editor { timetable } }
+
+pub fn Editor.value(self) -> Minute {
+  @timetable[@cursor.service].setting(@cursor.direction, @cursor.stop)
+}
+
+// The cursor stops at the edges of the table.
+pub fn Editor.move(edit self, rows: Int = 0, stops: Int = 0) {
+  row = (@cursor.service * 2 + Int(@cursor.direction) + rows).clamp(0, @timetable.size * 2 - 1)
+  stop = (@cursor.stop + stops).clamp(0, @timetable[row / 2].route.drives.size - 1)
+  @cursor = Cell { service: row / 2, direction: Direction.all[row % 2], stop }
+  @typing = none
+}
+
+// A departure goes around the clock, and a wait stops at 0 and at 59.
+pub fn Editor.nudge(edit self, minutes: Int) {
+  wanted = @value() + minutes
+  @set(if @cursor.stop == 0 { minute_of(wanted) } else { wanted.clamp(0, hour - 1) })
+}
+
+// A digit takes effect at once. A second replaces it with the two together, as one edit, unless
+// that would be 60 or more.
+pub fn Editor.type_digit(edit self, digit: Minute) {
+  if @typing is some(first) and Minute.of(first.tens * 10 + digit) is some(minutes) {
+    if @past.size > first.past_size { @undo() }
+    @set(minutes)
+  } else {
+    past_size = @past.size
+    @set(digit)
+    @typing = Typing { tens: digit, past_size }
+  }
+}
+
+pub fn Editor.set(edit self, minutes: Minute) {
+  var changed = @timetable
+  changed[@cursor.service].set(@cursor.direction, @cursor.stop, minutes)
+  @change_to(changed)
+}
+
+fn Editor.change_to(edit self, take timetable: Timetable) {
+  @typing = none
+  if timetable == @timetable { return }
+  @past.push(Version { timetable: replace(edit @timetable, timetable), cursor: @cursor })
+}
+
+// Also moves the cursor to the number that's put back.
+pub fn Editor.undo(edit self) {
+  @typing = none
+  version = @past.pop() else return
+  @timetable = version.timetable
+  @cursor = version.cursor
+}
