@@ -9,6 +9,16 @@ pub type Time = Int
 
 pub fn minute_of(time: Time) -> Minute { time.floor_mod(hour) }
 
+// The first time that the clock shows `minute`, at `from` or after it.
+pub fn next_time(minute: Minute, from: Time) -> Time {
+  claim from <= result < from + 60 and result.floor_mod(60) == minute
+
+  from + minute_of(minute - from)
+}
+
+expect next_time(5, from: 65) == 65
+expect next_time(5, from: 66) == 125
+
 // Writes just the minutes past the hour, as a timetable does.
 pub fn minute_text(time: Time) -> Text { ":{minute_of(time).zero_pad(2)}" }
 

@@ -56,3 +56,5 @@ pub fn Run.arrives(self, stop: Size) -> Time {
 
   @leaves(stop - 1) + @drives[stop - 1]
 }
+
+pub fn Run.duration(self) -> Int { @arrives(@last()) - @leaves(0) }

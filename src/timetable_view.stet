@@ -3,8 +3,12 @@ import extra/term_ui as ui
 import extra/tui
 import ./clock { minute_text }
 import ./editor { Editor }
+import ./fleet
 import ./styles { editable, line_style, muted, selected, span }
-import ./timetable { Direction, Run }
+import ./timetable { Direction, Run, Service }
+
+// Room for a route's name and four stops.
+const stops_width = 68
 
 pub fn show(editor: Editor) {
   for index, service in editor.timetable {
@@ -14,8 +18,18 @@ pub fn show(editor: Editor) {
       label = span(title.pad_end(6), line_style(run.line))
       is_on_row = editor.cursor.service == index and editor.cursor.direction == direction
       cells = stop_cells(run, if is_on_row { editor.cursor.stop } else { none })
-      ui.styled_text([label] + cells, wraps: false)
+      ui.row(gap: 1, () => {
+        ui.styled_text([label] + cells, wraps: false, width: :fixed(stops_width))
+        ui.label(fleet_note(service, direction))
+      })
     }
+  }
+}
+
+fn fleet_note(service: Service, direction: Direction) -> Text {
+  match direction {
+    :out => "{fleet.round_trip(service)} min"
+    :back => fleet.buses_for(service).with_noun("bus", "buses")
   }
 }
 

@@ -29,3 +29,10 @@ test "the arrows choose a number, and other keys change it" {
   expect frame.text().contains("Quay   :45 ▸ Market :53 +6 :59 ▸ Farm   :08")
   expect ui.highlighted_text(frame).trim() == "+6"
 }
+
+test "a round trip that grows too long shows another bus" {
+  before = frame_after("").text()
+  expect before.contains("50 min") and before.contains("1 bus")
+  after = frame_after("{down}{right}11").text()
+  expect after.contains("61 min") and after.contains("2 buses")
+}
