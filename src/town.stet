@@ -1,18 +1,19 @@
 // The town's stops and bus routes, which the player can't change.
 
-pub table Stop | title: Str {
-  farm         | "Farm"
-  church       | "Church"
-  school       | "School"
-  abbey        | "Abbey"
-  mill         | "Mill"
-  market       | "Market"
-  bridge       | "Bridge"
-  clinic       | "Clinic"
-  depot        | "Depot"
-  quay         | "Quay"
-  ferry        | "Ferry"
-  beach        | "Beach"
+// `change_minutes` is the walk from one bus to another at that stop.
+pub table Stop | title: Str | change_minutes: Size {
+  farm         | "Farm"     | 1
+  church       | "Church"   | 2
+  school       | "School"   | 2
+  abbey        | "Abbey"    | 1
+  mill         | "Mill"     | 2
+  market       | "Market"   | 2
+  bridge       | "Bridge"   | 3
+  clinic       | "Clinic"   | 2
+  depot        | "Depot"    | 1
+  quay         | "Quay"     | 4
+  ferry        | "Ferry"    | 2
+  beach        | "Beach"    | 1
 }
 
 pub table Line | title: Str {
