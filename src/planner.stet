@@ -1,4 +1,6 @@
 // Finds the earliest-arriving journey between two stops.
+part planner_spec
+
 import ./clock { Minute, Time, next_time }
 import ./town { Line, Stop, TravelMinutes }
 
@@ -37,17 +39,52 @@ pub fn Leg.end(self) -> Position {
 
 // Of journeys that arrive together, this chooses one with the fewest legs.
 pub fn earliest_journey(links: [Link], start: Position, destination: Stop) -> Journey? {
-  useful_journeys(links, start)
-    .filter(journey => journey.end.stop == destination)
-    .min_by(journey => journey.end.time)
+  // The journey can really be made, and it ends where and when it says.
+  claim if result is some(journey) {
+    is_possible(links, start, journey.legs)
+      and journey.end.stop == destination
+      and stop_after(start, journey.legs) == destination
+      and time_after(start, journey.legs) == journey.end.time
+  }
+
+  // If there's any way to get there, a journey is found, and it arrives no later.
+  claim every other: List<Leg> {
+    if is_possible(links, start, other) and stop_after(start, other) == destination {
+      result is some(journey) and journey.end.time <= time_after(start, other)
+    }
+  }
+
+  found = useful_journeys(links, start)
+  prove every other: List<Leg> {
+    if is_possible(links, start, other) { is_matched(found, start, other) }
+  } by {
+    nothing_is_better(links, start, found, other)
+  }
+
+  found.filter(journey => journey.end.stop == destination).min_by(journey => journey.end.time)
 }
 
 // A breadth-first search, which keeps a journey unless one that it already has ends as well.
 fn useful_journeys(links: [Link], start: Position) -> List<Journey> {
-  var found: List<Journey> = [Journey { legs: [], end: start }], extended = 0
+  claim result.size > 0 and result[0].end == start
+  claim every journey in result { is_truthful(links, start, journey) }
+  claim every journey in result { is_extended(result, journey.end, links) }
+
+  var found: List<Journey> = [Journey { legs: [], end: start }], extended: Size = 0
   while extended < found.size {
+    invariant extended <= found.size and found.size > 0 and found[0].end == start
+    invariant every journey in found { is_truthful(links, start, journey) }
+    invariant every at in 0..extended { is_extended(found, found[at].end, links) }
+
     journey = found[extended]
-    for link in links {
+    for done, link in links {
+      invariant extended < found.size
+        and found[0].end == start
+        and found[extended].end == journey.end
+      invariant every each in found { is_truthful(links, start, each) }
+      invariant every at in 0..extended { is_extended(found, found[at].end, links) }
+      invariant is_extended(found, journey.end, links[..done])
+
       if link.from != journey.end.stop { continue }
       leg = first_leg_on(link, journey.end)
       end = leg.end()
