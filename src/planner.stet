@@ -4,7 +4,8 @@ part planner_spec
 import ./clock { Minute, Time, next_time }
 import ./town { Line, Stop, TravelMinutes }
 
-pub data Bus { line: Line, leaves: Minute }
+// `held` is how much of the ride is spent waiting at stops on the way.
+pub data Bus { line: Line, leaves: Minute, held: Int = 0 }
 
 // A way to get between two stops without changing: an hourly ride, or a walk if there's no bus.
 pub data Link { from: Stop, to: Stop, minutes: TravelMinutes, bus: Bus? = none }

@@ -58,3 +58,26 @@ pub fn Run.arrives(self, stop: Size) -> Time {
 }
 
 pub fn Run.duration(self) -> Int { @arrives(@last()) - @leaves(0) }
+
+// Holding a bus for longer at one stop delays the rest of its run by just that much, and nothing
+// before it. This returns whether that was so, and is proved always to return true.
+pub fn holding_delays_only_what_follows(
+  service: Service,
+  direction: Direction,
+  held_at: Size,
+  wait: Minute,
+  stop: Size,
+) -> Bool {
+  require 1 <= held_at < service.route.drives.size and stop < service.route.drives.size
+
+  claim result
+
+  var held = service
+  held.set(direction, held_at, wait)
+  before = service.run(direction)
+  after = held.run(direction)
+  extra = wait - service.setting(direction, held_at)
+  delay = if stop >= held_at { extra } else { 0 }
+  after.leaves(stop) == before.leaves(stop) + delay
+    and after.arrives(stop + 1) == before.arrives(stop + 1) + delay
+}

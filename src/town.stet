@@ -1,4 +1,4 @@
-// The town's stops and bus routes, which the player can't change.
+// The town's stops, bus routes and footpaths, which the player can't change.
 
 // `change_minutes` is the walk from one bus to another at that stop.
 pub table Stop | title: Str | change_minutes: Size {
@@ -30,3 +30,6 @@ pub type TravelMinutes = Int where it >= 1
 // the next.
 pub data Route { line: Line, stops: List<Stop>, drives: List<TravelMinutes> }
   where drives.size >= 1 and stops.size == drives.size + 1
+
+// A walk between two stops, which takes as long in either direction.
+pub data Footpath { from: Stop, to: Stop, minutes: TravelMinutes }
