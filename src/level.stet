@@ -1,0 +1,101 @@
+// A level's residents, how they fare on a timetable, and whether that wins.
+import ./clock { Minute, Time }
+import ./fleet
+import ./network
+import ./planner { Journey, Link, Position, earliest_journey }
+import ./timetable { Service, Timetable, Timing }
+import ./town { Footpath, Stop }
+
+// When someone is at their first stop, and the latest that they may reach their last.
+pub data Window { ready: Time, due: Time }
+
+pub data Resident {
+  name: Text,
+  job: Text,
+  home: Stop,
+  work: Stop,
+  morning: Window,
+  evening: Window,
+}
+
+pub data Level {
+  title: Text,
+  briefing: Text,
+  buses: Int,
+  footpaths: List<Footpath> = [],
+  residents: List<Resident>,
+  // The quickest winning timetable that's known. It also says what the level's routes are.
+  solution: Timetable,
+}
+
+// Every bus goes out on the hour and comes back on the half hour, and none waits.
+pub fn Level.first_timetable(self) -> Timetable {
+  @solution.map(service => {
+    waits: List<Minute> = service.out.waits.map(_ => 0)
+    Service { ..service, out: Timing { departs: 0, waits }, back: Timing { departs: 30, waits } }
+  })
+}
+
+// A journey that a resident has to make, and the one that they find.
+pub data Trip { from: Stop, to: Stop, window: Window, journey: Journey }
+
+pub fn Trip.arrives(self) -> Time { @journey.end.time }
+pub fn Trip.minutes(self) -> Int { @arrives() - @window.ready }
+pub fn Trip.is_on_time(self) -> Bool { @arrives() <= @window.due }
+
+fn plan_trip(links: [Link], from: Stop, to: Stop, window: Window) -> Trip {
+  journey = earliest_journey(links, Position { stop: from, time: window.ready }, to)
+    else panic("a level's routes join every resident's home to their work")
+  Trip { from, to, window, journey }
+}
+
+// Returns each resident's trip to work and then their trip home.
+pub fn Level.trips(self, timetable: Timetable) -> List<[Trip; 2]> {
+  links = network.links(timetable, @footpaths)
+  @residents.map(resident => [
+    plan_trip(links, resident.home, resident.work, resident.morning),
+    plan_trip(links, resident.work, resident.home, resident.evening),
+  ])
+}
+
+pub fn Level.total_minutes(self, timetable: Timetable) -> Int {
+  @trips(timetable).sum(day => day[0].minutes() + day[1].minutes())
+}
+
+// The total that earns a star.
+pub fn Level.record(self) -> Int { @total_minutes(@solution) }
+
+pub fn Level.is_won_by(self, timetable: Timetable) -> Bool {
+  claim result
+    == (timetable.sum(service => fleet.buses_for(service)) <= @buses
+      and every resident in @residents {
+        is_there_in_time(
+          network.links(timetable, @footpaths),
+          resident.home,
+          resident.work,
+          resident.morning,
+        )
+          and is_there_in_time(
+            network.links(timetable, @footpaths),
+            resident.work,
+            resident.home,
+            resident.evening,
+          )
+      })
+
+  fleet.buses_needed(timetable) <= @buses
+    and @trips(timetable).all(day => day[0].is_on_time() and day[1].is_on_time())
+}
+
+spec fn is_there_in_time(links: [Link], from: Stop, to: Stop, window: Window) -> Bool {
+  earliest_journey(links, Position { stop: from, time: window.ready }, to) is some(journey)
+    and journey.end.time <= window.due
+}
+
+// From worst to best.
+pub type Award = nothing | tick | star
+
+pub fn Level.award(self, timetable: Timetable) -> Award {
+  if not @is_won_by(timetable) { return :nothing }
+  if @total_minutes(timetable) <= @record() { :star } else { :tick }
+}
