@@ -25,3 +25,10 @@ pub fn minute_text(time: Time) -> Text { ":{minute_of(time).zero_pad(2)}" }
 expect minute_text(5) == ":05"
 expect minute_text(60) == ":00"
 expect minute_text(-1) == ":59"
+
+pub fn time_text(time: Time) -> Text {
+  "{time.floor_div(hour).floor_mod(24).zero_pad(2)}{minute_text(time)}"
+}
+
+expect time_text(7 * 60 + 5) == "07:05"
+expect time_text(24 * 60 + 5) == "00:05"

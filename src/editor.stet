@@ -10,6 +10,8 @@ type Version { timetable: Timetable, cursor: Cell }
 pub type Editor {
   pub readonly timetable: Timetable,
   pub readonly cursor: Cell = Cell {},
+  // The timetable before the last edit or undo, to show what that changed.
+  pub readonly previous: Timetable? = none,
   past: List<Version> = [],
   typing: Typing? = none,
 }
@@ -58,6 +60,7 @@ pub fn Editor.set(edit self, minutes: Minute) {
 
 fn Editor.change_to(edit self, take timetable: Timetable) {
   @typing = none
+  @previous = @timetable
   if timetable == @timetable { return }
   @past.push(Version { timetable: replace(edit @timetable, timetable), cursor: @cursor })
 }
@@ -66,6 +69,6 @@ fn Editor.change_to(edit self, take timetable: Timetable) {
 pub fn Editor.undo(edit self) {
   @typing = none
   version = @past.pop() else return
-  @timetable = version.timetable
+  @previous = replace(edit @timetable, version.timetable)
   @cursor = version.cursor
 }

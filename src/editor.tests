@@ -50,6 +50,11 @@ test "two digits are undone together, even if the first changed nothing" {
   expect editor.timetable == two_routes and editor.cursor == Cell {}
 }
 
+test "two digits are compared with the timetable from before the first" {
+  expect after_digits([4, 5]).previous == two_routes
+  expect after_digits([5, 8]).previous == two_routes
+}
+
 test "the cursor keeps to the numbers on a shorter route" {
   var editor = Editor(two_routes)
   editor.move(stops: 9)

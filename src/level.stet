@@ -43,6 +43,20 @@ pub fn Trip.arrives(self) -> Time { @journey.end.time }
 pub fn Trip.minutes(self) -> Int { @arrives() - @window.ready }
 pub fn Trip.is_on_time(self) -> Bool { @arrives() <= @window.due }
 
+// The time before a leg: walking from the last bus, and then standing at the stop.
+pub data Gap { changing: Int, in_rain: Int }
+
+pub fn Trip.gap_before(self, leg: Size) -> Gap {
+  legs = @journey.legs
+  from = if leg == 0 { Position { stop: @from, time: @window.ready } } else { legs[leg - 1].end() }
+  ready = if legs[leg].link.bus is none { from.time } else { from.can_board() }
+  Gap { changing: ready - from.time, in_rain: legs[leg].leaves - ready }
+}
+
+pub fn Trip.minutes_in_rain(self) -> Int {
+  List.filled_by(@journey.legs.size, leg => @gap_before(leg).in_rain).sum()
+}
+
 fn plan_trip(links: [Link], from: Stop, to: Stop, window: Window) -> Trip {
   journey = earliest_journey(links, Position { stop: from, time: window.ready }, to)
     else panic("a level's routes join every resident's home to their work")

@@ -6,9 +6,7 @@ import io
 import screen_io { ScreenIo }
 import terminal
 import extra/term_ui as ui
-import ./editor { Editor }
-import ./timetable { Service, Timing }
-import ./town { Route }
+import ./game { Game }
 import ./view
 
 // Everyone Makes the Connection: time a small town's buses so that nobody is late.
@@ -17,16 +15,10 @@ data Options is cli.Cli {}
 // How long the program has to finish after a signal such as SIGTERM.
 const time_to_stop = 5s
 
-const red = Service {
-  route: Route { line: :red, stops: [:farm, :market, :quay], drives: [9, 8] },
-  out: Timing { departs: 0, waits: [0] },
-  back: Timing { departs: 20, waits: [0] },
-}
-
 fn play() -> ui.Ending {
-  var editor = Editor([red])
+  var game = Game()
   (ending, received) = terminal.full_screen(time_to_stop, screen => with ScreenIo = screen.io() {
-    ui.run(edit editor, (edit draft, edit provider) => with ui.View = edit provider {
+    ui.run(edit game, (edit draft, edit provider) => with ui.View = edit provider {
       view.show(edit draft)
     })
   })

@@ -4,13 +4,14 @@ import extra/tui
 import ./clock { minute_text }
 import ./editor { Editor }
 import ./fleet
-import ./styles { editable, line_style, muted, selected, span }
+import ./styles { editable, heading, line_style, muted, selected, span }
 import ./timetable { Direction, Run, Service }
 
 // Room for a route's name and four stops.
 const stops_width = 68
 
 pub fn show(editor: Editor) {
+  heading([(0, "Timetable"), (stops_width, "Round trip")])
   for index, service in editor.timetable {
     for direction in Direction.all {
       run = service.run(direction)

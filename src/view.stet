@@ -1,13 +1,53 @@
 // What the screen shows, and what each key does.
 import extra/term_ui as ui
-import ./editor { Editor }
+import extra/tui { Style }
+import ./fleet
+import ./game { Game }
+import ./level { Award }
+import ./residents_view
 import ./timetable_view
 
-// This runs again after every key, so it changes the state only inside a handler.
-pub fn show(edit editor: Editor) {
-  timetable_view.show(editor)
-  timetable_view.handle_keys(edit editor)
+// This runs again after every key, so it changes the state only inside a handler. Journeys are
+// planned afresh each time, so they can't be out of date.
+pub fn show(edit game: Game) {
+  title_bar(game)
+  timetable_view.show(game.editor())
+  residents_view.show(game)
   ui.spacer()
+  game.change((edit editor) => timetable_view.handle_keys(edit editor))
   if ui.is_pressed(:char('q'), help: "quit") { ui.quit() }
   ui.key_help()
+}
+
+table title_style(award: Award) -> Style {
+  :nothing => Style { bold: true, reverse: true }
+  :tick    => Style { bold: true, color: :numbered(16), background: :numbered(78) }
+  :star    => Style { bold: true, color: :numbered(16), background: :numbered(220) }
+}
+
+fn title_bar(game: Game) {
+  style = title_style(game.award())
+  ui.row(padding: (1, 0), style: style, () => {
+    ui.label("{game.level_index + 1}. {game.level().title}", style: style)
+    ui.spacer()
+    ui.label(standing(game), style: style)
+  })
+}
+
+fn standing(game: Game) -> Text {
+  level = game.level()
+  timetable = game.editor().timetable
+  minutes = level.total_minutes(timetable)
+  match game.award() {
+    :nothing => {
+      trips = level.trips(timetable)
+      on_time = trips.sum(day => day.count(trip => trip.is_on_time()))
+      buses = fleet.buses_needed(timetable)
+      warning = if buses > level.buses { "TOO MANY BUSES: " } else { "Buses: " }
+      "On time: {on_time} of {trips.size * 2}   {warning}{buses} of {level.buses}"
+    }
+    :tick => "✓ Everyone makes it! {minutes} min in all, ★ at {level.record()}"
+    :star if minutes < level.record() => "★ Everyone makes it, in a new record of {minutes} min!"
+    :star => "★ Everyone makes it, in a record {minutes} min!"
+  }
 }

@@ -1,38 +1,51 @@
 // A Session runs the view with no terminal.
 import extra/tui { Frame }
-import ./timetable { Service, Timing }
-import ./town { Route }
 
-const red = Service {
-  route: Route { line: :red, stops: [:farm, :market, :quay], drives: [9, 8] },
-  out: Timing { departs: 50, waits: [3] },
-  back: Timing { departs: 20, waits: [0] },
-}
-
+const up = "\x1b[A"
 const down = "\x1b[B"
 const right = "\x1b[C"
 
-fn frame_after(keys: Str) -> Frame {
-  var editor = Editor([red]), session = ui.Session.new((80, 24))
+fn frame_after(level: Size, keys: Str) -> Frame {
+  var game = Game(), session = ui.Session.new((80, 24))
+  game.open_level(level)
   session.send_keys(keys)
-  session.render((edit provider) => with ui.View = edit provider { show(edit editor) })
+  session.render((edit provider) => with ui.View = edit provider { show(edit game) })
 }
 
+fn screen_after(level: Size, keys: Str) -> Text { frame_after(level, keys).text() }
+
 test "the table has each direction's times at each stop" {
-  screen = frame_after("").text()
-  expect screen.contains("Red   Farm   :50 ▸ Market :59 +3 :02 ▸ Quay   :10")
-  expect screen.contains("      Quay   :20 ▸ Market :28 +0 :28 ▸ Farm   :37")
+  screen = screen_after(2, "50{right}3")
+  expect screen.contains("Red   Mill   :50 ▸ Market :58 +3 :01 ▸ Bridge :07")
+  expect screen.contains("      Bridge :30 ▸ Market :36 +0 :36 ▸ Mill   :44")
 }
 
 test "the arrows choose a number, and other keys change it" {
-  frame = frame_after("{down}45{right}]++-")
-  expect frame.text().contains("Quay   :45 ▸ Market :53 +6 :59 ▸ Farm   :08")
-  expect ui.highlighted_text(frame).trim() == "+6"
+  frame = frame_after(2, "{down}45{right}]++-")
+  expect frame.text().contains("Bridge :45 ▸ Market :51 +6 :57 ▸ Mill   :05")
+  expect ui.highlighted_text(frame).lines().any(line => line.trim() == "+6")
 }
 
 test "a round trip that grows too long shows another bus" {
-  before = frame_after("").text()
-  expect before.contains("50 min") and before.contains("1 bus")
-  after = frame_after("{down}{right}11").text()
+  before = screen_after(2, "{down}{right}13")
+  expect before.contains("60 min") and before.contains("Buses: 2 of 2")
+  after = screen_after(2, "{down}{right}14")
   expect after.contains("61 min") and after.contains("2 buses")
+  expect after.contains("TOO MANY BUSES: 3 of 2")
+}
+
+test "each edit shows who's sooner, who's later and who's in the rain" {
+  expect screen_after(0, "").contains("08:00-08:25  44 late  ☂50      17:30-17:55  43 late  ☂49")
+  expect screen_after(0, "{down}{down}10").contains("08:00-08:25  6 early       -50 17:30")
+  expect screen_after(0, "{down}{down}10-").contains("08:00-08:25  53 late  ☂59  +59 17:30")
+  expect screen_after(0, "{down}{down}10-u").contains("08:00-08:25  6 early       -59 17:30")
+  expect screen_after(0, "{down}{down}16").contains("08:00-08:25  on time   ☂6  -44 17:30")
+}
+
+test "the title bar says when the level is won" {
+  expect screen_after(0, "{down}{down}10").contains("On time: 1 of 2   Buses: 2 of 2")
+  expect screen_after(0, "{down}{down}10{up}43")
+    .contains("✓ Everyone makes it! 40 min in all, ★ at 38")
+  expect screen_after(0, "{down}{down}10{up}41")
+    .contains("★ Everyone makes it, in a record 38 min!")
 }

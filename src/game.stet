@@ -1,0 +1,49 @@
+// A sitting of the game: the player's timetable for each level, and the best that each has earned.
+import ./editor { Editor }
+import ./level { Award, Level }
+import ./levels
+
+pub data Attempt { editor: Editor, best: Award = :nothing }
+
+pub type Game { pub readonly attempts: List<Attempt>, pub readonly level_index: Size = 0 }
+
+pub fn Game.new() -> Game {
+  Game { attempts: levels.all.map(level => Attempt { editor: Editor(level.first_timetable()) }) }
+}
+
+pub fn Game.level(self) -> read Level { levels.all[@level_index] }
+
+pub fn Game.editor(self) -> read Editor { @attempts[@level_index].editor }
+
+// What the timetable on the screen earns.
+pub fn Game.award(self) -> Award { @level().award(@editor().timetable) }
+
+// Every edit goes through here, so that an award is kept even if the next edit spoils it.
+pub fn Game.change(edit self, change: fn(edit Editor)) {
+  change(edit @attempts[@level_index].editor)
+  award = @award()
+  edit attempt = @attempts[@level_index]
+  if Int(award) > Int(attempt.best) { attempt.best = award }
+}
+
+pub fn Game.open_level(edit self, index: Size) {
+  require index < levels.all.size
+
+  @level_index = index
+}
+
+test "a level keeps its timetable and its best award" {
+  var game = Game()
+  game.change((edit editor) => {
+    editor.move(rows: 1)
+    editor.set(41)
+    editor.move(rows: 1)
+    editor.set(10)
+  })
+
+  game.change((edit editor) => editor.set(9))
+  game.open_level(1)
+  game.open_level(0)
+  expect game.editor().value() == 9 and game.award() == :nothing
+  expect game.attempts[0].best == :star and game.attempts[1].best == :nothing
+}
