@@ -3,7 +3,8 @@ import ./editor { Editor }
 import ./level { Award, Level }
 import ./levels
 
-pub data Attempt { editor: Editor, best: Award = :nothing }
+// `followed` counts through the trips, of which each resident has two.
+pub data Attempt { editor: Editor, best: Award = :nothing, followed: Size = 0 }
 
 pub type Game { pub readonly attempts: List<Attempt>, pub readonly level_index: Size = 0 }
 
@@ -24,6 +25,18 @@ pub fn Game.change(edit self, change: fn(edit Editor)) {
   award = @award()
   edit attempt = @attempts[@level_index]
   if Int(award) > Int(attempt.best) { attempt.best = award }
+}
+
+// The resident whose trip is shown in full, and which of their two trips it is.
+pub fn Game.followed(self) -> (Size, Size) {
+  trip = @attempts[@level_index].followed
+  (trip / 2, trip % 2)
+}
+
+pub fn Game.follow_next(edit self, step: Int) {
+  trips = @level().residents.size * 2
+  edit attempt = @attempts[@level_index]
+  attempt.followed = (attempt.followed + step).floor_mod(trips)
 }
 
 pub fn Game.open_level(edit self, index: Size) {

@@ -3,8 +3,11 @@ import extra/term_ui as ui
 import extra/tui { Style }
 import ./fleet
 import ./game { Game }
+import ./journey_view
 import ./level { Award }
+import ./news
 import ./residents_view
+import ./styles
 import ./timetable_view
 
 // This runs again after every key, so it changes the state only inside a handler. Journeys are
@@ -13,7 +16,14 @@ pub fn show(edit game: Game) {
   title_bar(game)
   timetable_view.show(game.editor())
   residents_view.show(game)
+  journey_view.show(game)
   ui.spacer()
+  if game.editor().previous is some(before) {
+    ui.label(news.describe(game.level(), before, game.editor().timetable), style: styles.strong)
+  }
+
+  if ui.is_pressed(:tab, help: "follow") { game.follow_next(1) }
+  if ui.is_pressed(:tab, mods: :shift) { game.follow_next(-1) }
   game.change((edit editor) => timetable_view.handle_keys(edit editor))
   if ui.is_pressed(:char('q'), help: "quit") { ui.quit() }
   ui.key_help()

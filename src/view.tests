@@ -3,6 +3,7 @@ import extra/tui { Frame }
 
 const up = "\x1b[A"
 const down = "\x1b[B"
+const back_tab = "\x1b[Z"
 const right = "\x1b[C"
 
 fn frame_after(level: Size, keys: Str) -> Frame {
@@ -48,4 +49,19 @@ test "the title bar says when the level is won" {
     .contains("✓ Everyone makes it! 40 min in all, ★ at 38")
   expect screen_after(0, "{down}{down}10{up}41")
     .contains("★ Everyone makes it, in a record 38 min!")
+}
+
+test "the followed trip shows how narrowly a bus was missed" {
+  screen = screen_after(0, "{down}{down}9")
+  expect screen.contains("Ada the baker: at Mill from 08:00, due at Quay by 08:25")
+  expect screen.contains("Red   Mill   08:00 ▸ Market 08:08\n")
+  expect screen.contains("Blue  Market 09:09 ▸ Quay   09:18  2 to change  ☂59 missed by 1\n")
+  expect screen.contains("Ada now stands in the rain for 59 min.")
+}
+
+test "Tab and Shift-Tab go around the trips" {
+  expect screen_after(2, "\t").contains("Dev the fishmonger: at Quay from 16:45")
+  expect screen_after(2, "\t\t").contains("›08:15-08:35")
+  expect screen_after(2, "15{right}3{back_tab}")
+    .contains("Mill   16:15 ▸ Bridge 16:32  3 held aboard")
 }

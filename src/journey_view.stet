@@ -1,0 +1,51 @@
+// The trip that the player is following, a leg to a row.
+import extra/term_ui as ui
+import extra/tui { Run }
+import ./clock { hour, time_text }
+import ./game { Game }
+import ./level { Trip }
+import ./styles { bad, heading, line_style, muted, rain_style, span }
+
+pub fn show(game: Game) {
+  (at, way) = game.followed()
+  resident = game.level().residents[at]
+  trip = game.level().trips(game.editor().timetable)[at][way]
+  start = "at {trip.from.title} from {time_text(trip.window.ready)}"
+  end = "due at {trip.to.title} by {time_text(trip.window.due)}"
+  heading([(0, "{resident.name} the {resident.job}: {start}, {end}")])
+  for leg in 0..trip.journey.legs.size {
+    ui.styled_text(leg_cells(trip, leg) + remarks(trip, leg), wraps: false)
+  }
+}
+
+fn leg_cells(trip: Trip, at: Size) -> List<Run> {
+  leg = trip.journey.legs[at]
+  (means, style) = match leg.link.bus {
+    some(bus) => (bus.line.title, line_style(bus.line))
+    none => ("Walk", muted)
+  }
+
+  [
+    span(means.pad_end(6), style),
+    span("{leg.link.from.title.pad_end(7)}{time_text(leg.leaves)}"),
+    span(" ▸ ", style),
+    span("{leg.link.to.title.pad_end(7)}{time_text(leg.arrives())}"),
+  ]
+}
+
+fn remarks(trip: Trip, at: Size) -> List<Run> {
+  gap = trip.gap_before(at)
+  var cells = List<Run>()
+  if gap.changing > 0 { cells.push(span("  {gap.changing} to change", muted)) }
+  if gap.in_rain > 0 {
+    cells.push(span("  ☂{gap.in_rain}", rain_style(gap.in_rain)))
+  }
+
+  // After a long wait, it's more useful to know how close the bus before was.
+  if gap.in_rain > hour / 2 { cells.push(span(" missed by {hour - gap.in_rain}", bad)) }
+  if trip.journey.legs[at].link.bus is some(bus) and bus.held > 0 {
+    cells.push(span("  {bus.held} held aboard", muted))
+  }
+
+  cells
+}

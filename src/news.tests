@@ -1,0 +1,18 @@
+import ./levels
+
+test "it tells of a connection that's made, and one that's lost" {
+  level = levels.all[0]
+  var missed = level.solution
+  missed[0].back.departs = 40
+  expect describe(level, missed, level.solution) == "Ada gets home 59 min sooner."
+  expect describe(level, level.solution, missed) == "Ada now stands in the rain for 59 min."
+  expect describe(level, missed, missed) == "Nobody arrives any sooner or later."
+}
+
+test "a hold helps one resident, and delays another who's aboard" {
+  level = levels.all[2]
+  var too_short = level.solution
+  too_short[0].out.waits[0] = 1
+  expect describe(level, too_short, level.solution)
+    == "Elsa gets to work 59 min sooner. Flo now sits in a held bus for 2 min."
+}
