@@ -39,6 +39,8 @@ pub fn Game.follow_next(edit self, step: Int) {
   attempt.followed = (attempt.followed + step).floor_mod(trips)
 }
 
+pub fn Game.is_on_last_level(self) -> Bool { @level_index == levels.all.size - 1 }
+
 pub fn Game.open_level(edit self, index: Size) {
   require index < levels.all.size
 

@@ -6,8 +6,7 @@ import io
 import screen_io { ScreenIo }
 import terminal
 import extra/term_ui as ui
-import ./game { Game }
-import ./view
+import ./view { App }
 
 // Everyone Makes the Connection: time a small town's buses so that nobody is late.
 data Options is cli.Cli {}
@@ -16,9 +15,9 @@ data Options is cli.Cli {}
 const time_to_stop = 5s
 
 fn play() -> ui.Ending {
-  var game = Game()
+  var app = App {}
   (ending, received) = terminal.full_screen(time_to_stop, screen => with ScreenIo = screen.io() {
-    ui.run(edit game, (edit draft, edit provider) => with ui.View = edit provider {
+    ui.run(edit app, (edit draft, edit provider) => with ui.View = edit provider {
       view.show(edit draft)
     })
   })

@@ -1,18 +1,27 @@
 // What the screen shows, and what each key does.
 import extra/term_ui as ui
 import extra/tui { Style }
+import ./dialog_view { Dialog }
 import ./fleet
 import ./game { Game }
 import ./journey_view
 import ./level { Award }
 import ./news
 import ./residents_view
-import ./styles
+import ./styles { span }
 import ./timetable_view
+
+pub data App { game: Game = Game(), dialog: Dialog? = :briefing }
 
 // This runs again after every key, so it changes the state only inside a handler. Journeys are
 // planned afresh each time, so they can't be out of date.
-pub fn show(edit game: Game) {
+pub fn show(edit app: App) {
+  board(app.game)
+  handle_keys(edit app)
+  if app.dialog is some(dialog) { app.dialog = dialog_view.show(dialog, edit app.game) }
+}
+
+fn board(game: Game) {
   title_bar(game)
   timetable_view.show(game.editor())
   residents_view.show(game)
@@ -22,11 +31,41 @@ pub fn show(edit game: Game) {
     ui.label(news.describe(game.level(), before, game.editor().timetable), style: styles.strong)
   }
 
-  if ui.is_pressed(:tab, help: "follow") { game.follow_next(1) }
-  if ui.is_pressed(:tab, mods: :shift) { game.follow_next(-1) }
+  key_line(game)
+}
+
+fn handle_keys(edit app: App) {
+  edit game = app.game
   game.change((edit editor) => timetable_view.handle_keys(edit editor))
-  if ui.is_pressed(:char('q'), help: "quit") { ui.quit() }
-  ui.key_help()
+  if ui.is_pressed(:tab) { game.follow_next(1) }
+  if ui.is_pressed(:tab, mods: :shift) { game.follow_next(-1) }
+  if ui.is_pressed(:char('?')) { app.dialog = :help }
+  if ui.is_pressed(:escape) { app.dialog = :level_list(game.level_index) }
+  if ui.is_pressed(:char('q')) { app.dialog = dialog_view.ask_to_quit(game) }
+  if game.award() is not :nothing and ui.is_pressed(:enter) {
+    if game.is_on_last_level() {
+      app.dialog = :level_list(game.level_index)
+    } else {
+      game.open_level(game.level_index + 1)
+      app.dialog = :briefing
+    }
+  }
+}
+
+fn key_line(game: Game) {
+  onward = if game.is_on_last_level() { "finish" } else { "next level" }
+  keys = [
+    if game.award() is :nothing { ("Arrows", "choose") } else { ("Enter", onward) },
+    ("+ - 0-9", "change"),
+    ("Tab", "follow"),
+    ("Esc", "levels"),
+    ("?", "help"),
+    ("q", "quit"),
+  ]
+  ui.styled_text(
+    keys.flat_map(((key, effect)) => [span(key, styles.strong), span(" {effect}  ", styles.muted)]),
+    wraps: false,
+  )
 }
 
 table title_style(award: Award) -> Style {

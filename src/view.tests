@@ -5,12 +5,25 @@ const up = "\x1b[A"
 const down = "\x1b[B"
 const back_tab = "\x1b[Z"
 const right = "\x1b[C"
+const escape = "\x1b"
+const first_level_won = "{down}{down}10{up}41"
+
+type Player { app: App = App {}, session: ui.Session = ui.Session.new((80, 24)) }
+
+fn Player.on_level(level: Size) -> Player {
+  var player = Player { app: App { dialog: none } }
+  player.app.game.open_level(level)
+  player
+}
+
+fn Player.press(edit self, keys: Str) -> Frame {
+  @session.send_keys(keys, uses_alt: false)
+  @session.render((edit provider) => with ui.View = edit provider { show(edit @app) })
+}
 
 fn frame_after(level: Size, keys: Str) -> Frame {
-  var game = Game(), session = ui.Session.new((80, 24))
-  game.open_level(level)
-  session.send_keys(keys)
-  session.render((edit provider) => with ui.View = edit provider { show(edit game) })
+  var player = Player.on_level(level)
+  player.press(keys)
 }
 
 fn screen_after(level: Size, keys: Str) -> Text { frame_after(level, keys).text() }
@@ -64,4 +77,33 @@ test "Tab and Shift-Tab go around the trips" {
   expect screen_after(2, "\t\t").contains("›08:15-08:35")
   expect screen_after(2, "15{right}3{back_tab}")
     .contains("Mill   16:15 ▸ Bridge 16:32  3 held aboard")
+}
+
+test "the game opens on the first briefing, which keeps keys from the timetable" {
+  var player = Player {}
+  expect player.press("45").text().contains("on time, with 2 buses.")
+  expect not player.press("\r").text().contains("on time, with 2 buses.")
+  expect player.app.game.editor().value() == 0
+}
+
+test "Enter goes on to the next level only after a win" {
+  expect screen_after(0, "\r").contains("1. The 8 O'Clock")
+  expect screen_after(0, "{first_level_won}\r").contains("Bo and Cyd travel")
+}
+
+test "the list of levels shows awards, and opens any level" {
+  expect screen_after(0, "{first_level_won}-{escape}").contains("★ 1. The 8 O'Clock")
+  expect screen_after(0, "{escape}{down}{down}\r").contains("Dev and Elsa each need")
+}
+
+test "? shows how to play" {
+  expect screen_after(0, "?").contains("Buses repeat every hour")
+}
+
+test "quitting asks first, if there's anything to lose" {
+  var player = Player.on_level(0)
+  expect player.press("+q").text().contains("aren't saved")
+  expect not player.press("n").text().contains("aren't saved") and not player.session.has_quit()
+  _ = player.press("qy")
+  expect player.session.has_quit()
 }

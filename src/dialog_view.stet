@@ -1,0 +1,104 @@
+// The boxes that open over the game: a level's briefing, the list of levels, help and quitting.
+import extra/term_ui as ui
+import ./fleet
+import ./game { Game }
+import ./level { Award }
+import ./levels
+import ./styles { muted, span, strong }
+
+pub type Dialog = briefing | level_list(selected: Size) | help | quitting
+
+const width = 72
+
+// Returns the dialog that's open afterward.
+pub fn show(dialog: Dialog, edit game: Game) -> Dialog? {
+  var next: Dialog? = dialog
+  ui.dialog(title(dialog, game), title(dialog, game), width: :fixed(width), () => {
+    ui.column(gap: 1, padding: (1, 0), () => {
+      match dialog {
+        :briefing => briefing(game)
+        :level_list(selected) => next = level_list(selected, edit game)
+        :help => help()
+        :quitting => {
+          ui.text("Your timetables and stars aren't saved.")
+          if ui.is_pressed(:char('y'), help: "quit") { ui.quit() }
+          if ui.is_pressed(:char('n'), help: "keep playing") { next = none }
+        }
+      }
+
+      if dialog is :briefing | :help and ui.is_pressed(:enter, help: "play") { next = none }
+      if ui.is_pressed(:escape) { next = none }
+      if ui.is_pressed(:char('q')) { next = ask_to_quit(game) }
+      ui.key_help()
+    })
+  })
+
+  next
+}
+
+// Quits at once if there's nothing to lose.
+pub fn ask_to_quit(game: Game) -> Dialog? {
+  if game.attempts.any(attempt => attempt.editor.previous is not none) { return :quitting }
+  ui.quit()
+  none
+}
+
+fn title(dialog: Dialog, game: Game) -> Text {
+  match dialog {
+    :briefing => "{game.level_index + 1}. {game.level().title}"
+    :level_list(_) => "Everyone Makes the Connection"
+    :help => "How to play"
+    :quitting => "Quit?"
+  }
+}
+
+fn briefing(game: Game) {
+  ui.text(game.level().briefing)
+  buses = game.level().buses.with_noun("bus", "buses")
+  ui.text("Get everyone to work and home again on time, with {buses}.", style: strong)
+}
+
+table mark(award: Award) -> Str {
+  :nothing => " "
+  :tick    => "✓"
+  :star    => "★"
+}
+
+fn level_list(selected: Size, edit game: Game) -> Dialog? {
+  count = levels.all.size
+  chosen = ui.list("levels", count, selected, height: :fixed(count), at => {
+    level = levels.all[at]
+    size = "{level.solution.size} routes, {level.residents.size.with_noun("resident")}"
+    ui.label(" {mark(game.attempts[at].best)} {at + 1}. {level.title.pad_end(24)}{size}")
+  })
+
+  if not ui.is_pressed(:enter, help: "play") { return :level_list(chosen) }
+  game.open_level(chosen)
+  :briefing
+}
+
+const keys = [
+  ("Arrows, hjkl", "choose a departure minute, or a wait such as +0"),
+  ("+ -  ] [  0-9", "change it by 1 or by 5, or type it"),
+  ("Tab, Shift-Tab", "follow another trip, leg by leg"),
+  ("u", "undo"),
+  ("Esc", "choose a level"),
+]
+
+fn help() {
+  ui.text(
+    "Buses repeat every hour, and residents take whichever journey arrives first. "
+      + "08:00-08:25 is when someone sets off and when they're due. ☂ counts their minutes in "
+      + "the rain, and the last number is what your latest edit did to them."
+  )
+  ui.text(
+    "A bus needs {fleet.turnaround} minutes to turn around at each end, and a route needs a bus "
+      + "for each hour or part of an hour in its round trip. Win with the fewest minutes of "
+      + "travel for a ★."
+  )
+  ui.column(() => {
+    for (key, effect) in keys {
+      ui.styled_text([span(key.pad_end(16), strong), span(effect, muted)])
+    }
+  })
+}
