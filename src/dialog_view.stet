@@ -4,6 +4,7 @@ import ./fleet
 import ./game { Game }
 import ./level { Award }
 import ./levels
+import ./map_view
 import ./styles { muted, span, strong }
 
 pub type Dialog = briefing | level_list(selected: Size) | help | quitting
@@ -54,6 +55,8 @@ fn title(dialog: Dialog, game: Game) -> Text {
 
 fn briefing(game: Game) {
   ui.text(game.level().briefing)
+  map_view.show(game.level())
+  ui.label(map_view.legend, style: muted)
   buses = game.level().buses.with_noun("bus", "buses")
   ui.text("Get everyone to work and home again on time, with {buses}.", style: strong)
 }
@@ -81,6 +84,7 @@ const keys = [
   ("Arrows, hjkl", "choose a departure minute, or a wait such as +0"),
   ("+ -  ] [  0-9", "change it by 1 or by 5, or type it"),
   ("Tab, Shift-Tab", "follow another trip, leg by leg"),
+  ("m", "see the map and the briefing"),
   ("u", "undo"),
   ("Esc", "choose a level"),
 ]

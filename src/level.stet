@@ -1,5 +1,5 @@
 // A level's residents, how they fare on a timetable, and whether that wins.
-import ./clock { Minute, Time }
+import ./clock { Minute, Time, minute_of }
 import ./fleet
 import ./network
 import ./planner { Journey, Link, Position, earliest_journey }
@@ -28,11 +28,17 @@ pub data Level {
   solution: Timetable,
 }
 
-// Every bus goes out on the hour and comes back on the half hour, and none waits.
+// Every bus goes out on the hour and comes back on the half hour, or as soon after as it can. None
+// waits.
 pub fn Level.first_timetable(self) -> Timetable {
   @solution.map(service => {
     waits: List<Minute> = service.out.waits.map(_ => 0)
-    Service { ..service, out: Timing { departs: 0, waits }, back: Timing { departs: 30, waits } }
+    returns = minute_of(max(service.route.drives.sum() + fleet.turnaround, 30))
+    Service {
+      ..service,
+      out: Timing { departs: 0, waits },
+      back: Timing { departs: returns, waits },
+    }
   })
 }
 

@@ -44,3 +44,7 @@ test "Dev and Elsa can't both get to work unless a bus is held" {
     }
   }
 }
+
+test "a later level's record is what a separate search found" {
+  expect all[3..].map(level => level.record()) == [180, 180, 242, 310, 362]
+}

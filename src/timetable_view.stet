@@ -8,10 +8,10 @@ import ./styles { editable, heading, line_style, muted, selected, span }
 import ./timetable { Direction, Run, Service }
 
 // Room for a route's name and four stops.
-const stops_width = 68
+const stops_width = 70
 
 pub fn show(editor: Editor) {
-  heading([(0, "Timetable"), (stops_width, "Round trip")])
+  heading([(0, "Timetable"), (stops_width - 1, "Round trip")])
   for index, service in editor.timetable {
     for direction in Direction.all {
       run = service.run(direction)
@@ -21,7 +21,7 @@ pub fn show(editor: Editor) {
       cells = stop_cells(run, if is_on_row { editor.cursor.stop } else { none })
       ui.row(gap: 1, () => {
         ui.styled_text([label] + cells, wraps: false, width: :fixed(stops_width))
-        ui.label(fleet_note(service, direction))
+        ui.label(fleet_note(service, direction).pad_start(9))
       })
     }
   }
@@ -45,10 +45,10 @@ fn stop_cells(run: Run, cursor: Size?) -> List<tui.Run> {
     } else if at == run.last() {
       cells.push(span(minute_text(run.arrives(at)), muted))
     } else {
-      cells.push(span("{minute_text(run.arrives(at))} ", muted))
       wait = "+{run.timing.waits[at - 1]}"
+      cells.push(span(minute_text(run.arrives(at)).pad_end(6 - wait.size), muted))
       cells.push(span(wait, setting_style))
-      cells.push(span(minute_text(run.leaves(at)).pad_start(6 - wait.size), muted))
+      cells.push(span(" {minute_text(run.leaves(at))}", muted))
     }
   }
 

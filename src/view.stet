@@ -6,26 +6,60 @@ import ./fleet
 import ./game { Game }
 import ./journey_view
 import ./level { Award }
+import ./map_view
 import ./news
 import ./residents_view
 import ./styles { span }
 import ./timetable_view
+
+const min_columns = 80
+const min_rows = 24
+
+// The title bar, three headings, the news and the keys.
+const fixed_rows = 6
 
 pub data App { game: Game = Game(), dialog: Dialog? = :briefing }
 
 // This runs again after every key, so it changes the state only inside a handler. Journeys are
 // planned afresh each time, so they can't be out of date.
 pub fn show(edit app: App) {
-  board(app.game)
+  ui.with_size((columns, rows) => {
+    if columns < min_columns or rows < min_rows {
+      ui.text("Please make the terminal at least {min_columns} columns by {min_rows} rows.")
+    } else {
+      board(app.game, rows)
+    }
+  })
+
   handle_keys(edit app)
   if app.dialog is some(dialog) { app.dialog = dialog_view.show(dialog, edit app.game) }
 }
 
-fn board(game: Game) {
-  title_bar(game)
-  timetable_view.show(game.editor())
-  residents_view.show(game)
-  journey_view.show(game)
+// Rows that are left over go to the map, and then to gaps between the parts. The layout depends
+// only on the level, so nothing jumps about during an edit.
+fn board(game: Game, rows: Size) {
+  level = game.level()
+  routes = level.solution.size
+  longest_journey = routes + level.footpaths.size
+  spare_rows = rows - fixed_rows - routes * 2 - level.residents.size - longest_journey
+  map_rows = map_view.height(level) + 1
+  has_map = spare_rows >= map_rows
+  has_gaps = spare_rows >= if has_map { map_rows + 4 } else { 3 }
+
+  ui.column(gap: if has_gaps { 1 } else { 0 }, () => {
+    title_bar(game)
+    if has_map {
+      ui.column(() => {
+        styles.heading([(0, map_view.legend)])
+        map_view.show(level)
+      })
+    }
+
+    ui.column(() => timetable_view.show(game.editor()))
+    ui.column(() => residents_view.show(game))
+    ui.column(() => journey_view.show(game))
+  })
+
   ui.spacer()
   if game.editor().previous is some(before) {
     ui.label(news.describe(game.level(), before, game.editor().timetable), style: styles.strong)
@@ -39,6 +73,7 @@ fn handle_keys(edit app: App) {
   game.change((edit editor) => timetable_view.handle_keys(edit editor))
   if ui.is_pressed(:tab) { game.follow_next(1) }
   if ui.is_pressed(:tab, mods: :shift) { game.follow_next(-1) }
+  if ui.is_pressed(:char('m')) { app.dialog = :briefing }
   if ui.is_pressed(:char('?')) { app.dialog = :help }
   if ui.is_pressed(:escape) { app.dialog = :level_list(game.level_index) }
   if ui.is_pressed(:char('q')) { app.dialog = dialog_view.ask_to_quit(game) }
@@ -58,6 +93,7 @@ fn key_line(game: Game) {
     if game.award() is :nothing { ("Arrows", "choose") } else { ("Enter", onward) },
     ("+ - 0-9", "change"),
     ("Tab", "follow"),
+    ("m", "map"),
     ("Esc", "levels"),
     ("?", "help"),
     ("q", "quit"),

@@ -1,5 +1,6 @@
 // A Session runs the view with no terminal.
 import extra/tui { Frame }
+import ./levels
 
 const up = "\x1b[A"
 const down = "\x1b[B"
@@ -106,4 +107,48 @@ test "quitting asks first, if there's anything to lose" {
   expect not player.press("n").text().contains("aren't saved") and not player.session.has_quit()
   _ = player.press("qy")
   expect player.session.has_quit()
+}
+
+fn solution_keys(level: Size) -> Text {
+  var keys = ""
+  for service in levels.all[level].solution {
+    for timing in [service.out, service.back] {
+      keys.add("hhh{timing.departs}")
+      for wait in timing.waits { keys.add("l{wait}") }
+      keys.add("j")
+    }
+  }
+
+  keys
+}
+
+test "the whole game can be won from the keyboard" {
+  var player = Player {}
+  for level in 0..levels.all.size {
+    expect player.press("\r{solution_keys(level)}").text().contains("★ Everyone makes it")
+    _ = player.press("\r")
+  }
+
+  expect player.press("").text().contains("★ 8. Everyone")
+  expect player.app.game.attempts.all(attempt => attempt.best == :star)
+}
+
+test "the map is on the screen if there's room, and otherwise a key away" {
+  var player = Player.on_level(7)
+  expect not player.press("").text().contains("Market(2)")
+  expect player.press("m").text().contains("Market(2)")
+  player.session.resize((80, 40))
+  expect player.press("\r").text().contains("Market(2)")
+}
+
+test "it says so if the terminal is too small" {
+  var player = Player.on_level(0)
+  player.session.resize((79, 24))
+  expect player.press("").text().contains("at least 80 columns by 24 rows")
+}
+
+test "every level fits the smallest terminal" {
+  level = each(0..levels.all.size)
+  screen = screen_after(level, each("", solution_keys(level), "l59l59j59l59l59"))
+  expect not screen.contains("…") and screen.contains("q quit")
 }
