@@ -85,7 +85,8 @@ const keys = [
   ("+ -  ] [  0-9", "change it by 1 or by 5, or type it"),
   ("Tab, Shift-Tab", "follow another trip, leg by leg"),
   ("m", "see the map and the briefing"),
-  ("u", "undo"),
+  ("u, r", "undo, or start the level again"),
+  ("s", "stuck? Take this number from a winning timetable"),
   ("Esc", "choose a level"),
 ]
 

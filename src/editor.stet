@@ -52,13 +52,18 @@ pub fn Editor.type_digit(edit self, digit: Minute) {
   }
 }
 
+// Sets the number under the cursor to what another timetable for the same routes has there.
+pub fn Editor.copy_from(edit self, other: Timetable) {
+  @set(other[@cursor.service].setting(@cursor.direction, @cursor.stop))
+}
+
 pub fn Editor.set(edit self, minutes: Minute) {
   var changed = @timetable
   changed[@cursor.service].set(@cursor.direction, @cursor.stop, minutes)
   @change_to(changed)
 }
 
-fn Editor.change_to(edit self, take timetable: Timetable) {
+pub fn Editor.change_to(edit self, take timetable: Timetable) {
   @typing = none
   @previous = @timetable
   if timetable == @timetable { return }

@@ -20,8 +20,8 @@ pub fn Game.editor(self) -> read Editor { @attempts[@level_index].editor }
 pub fn Game.award(self) -> Award { @level().award(@editor().timetable) }
 
 // Every edit goes through here, so that an award is kept even if the next edit spoils it.
-pub fn Game.change(edit self, change: fn(edit Editor)) {
-  change(edit @attempts[@level_index].editor)
+pub fn Game.change(edit self, change: fn(edit Editor, Level)) {
+  change(edit @attempts[@level_index].editor, levels.all[@level_index])
   award = @award()
   edit attempt = @attempts[@level_index]
   if Int(award) > Int(attempt.best) { attempt.best = award }
@@ -49,14 +49,14 @@ pub fn Game.open_level(edit self, index: Size) {
 
 test "a level keeps its timetable and its best award" {
   var game = Game()
-  game.change((edit editor) => {
+  game.change((edit editor, _) => {
     editor.move(rows: 1)
     editor.set(41)
     editor.move(rows: 1)
     editor.set(10)
   })
 
-  game.change((edit editor) => editor.set(9))
+  game.change((edit editor, _) => editor.set(9))
   game.open_level(1)
   game.open_level(0)
   expect game.editor().value() == 9 and game.award() == :nothing

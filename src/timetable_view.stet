@@ -4,6 +4,7 @@ import extra/tui
 import ./clock { minute_text }
 import ./editor { Editor }
 import ./fleet
+import ./level { Level }
 import ./styles { editable, heading, line_style, muted, selected, span }
 import ./timetable { Direction, Run, Service }
 
@@ -55,7 +56,7 @@ fn stop_cells(run: Run, cursor: Size?) -> List<tui.Run> {
   cells
 }
 
-pub fn handle_keys(edit editor: Editor) {
+pub fn handle_keys(edit editor: Editor, level: Level) {
   if ui.is_pressed(:up) or ui.is_pressed(:char('k')) { editor.move(rows: -1) }
   if ui.is_pressed(:down) or ui.is_pressed(:char('j')) { editor.move(rows: 1) }
   if ui.is_pressed(:left) or ui.is_pressed(:char('h')) { editor.move(stops: -1) }
@@ -65,6 +66,8 @@ pub fn handle_keys(edit editor: Editor) {
   if ui.is_pressed(:char(']')) { editor.nudge(5) }
   if ui.is_pressed(:char('[')) { editor.nudge(-5) }
   if ui.is_pressed(:char('u')) { editor.undo() }
+  if ui.is_pressed(:char('r')) { editor.change_to(level.first_timetable()) }
+  if ui.is_pressed(:char('s')) { editor.copy_from(level.solution) }
   for digit, char in "0123456789".char_list() {
     if ui.is_pressed(:char(char)) { editor.type_digit(digit) }
   }

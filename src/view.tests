@@ -152,3 +152,48 @@ test "every level fits the smallest terminal" {
   screen = screen_after(level, each("", solution_keys(level), "l59l59j59l59l59"))
   expect not screen.contains("…") and screen.contains("q quit")
 }
+
+test "s gives away one number at a time, and they add up to a win" {
+  expect screen_after(0, "js").contains("Market :41 ▸ Mill   :49")
+  expect screen_after(7, "hhslslsj".repeat(8)).contains("★ Everyone makes it")
+}
+
+test "r starts the level again, and can be undone" {
+  expect screen_after(0, "{first_level_won}r").contains("On time: 0 of 2")
+  expect screen_after(0, "{first_level_won}ru").contains("★ Everyone makes it")
+}
+
+test "whatever is pressed, the screen tells the truth about the timetable" (
+  level: LevelIndex,
+  choices: List<u8>,
+) {
+  var player = Player.on_level(level)
+  _ = player.press("")
+  for choice in choices.first_items(60) {
+    events = player.session.active_events()
+    player.session.send_event(events[choice % events.size])
+    screen = player.press("").text()
+    if player.session.has_quit() { return }
+    if player.app.dialog is not none { continue }
+
+    game = player.app.game
+    trips = game.level().trips(game.editor().timetable)
+    var late_trips = 0
+    for at, resident in game.level().residents {
+      row = screen.lines().first_where(line => line.starts_with(resident.name.pad_end(5)))
+        else panic("each resident has a row")
+      late = trips[at].filter(trip => trip.journey.end.time > trip.window.due)
+      late_trips += late.size
+      expect row.count(" late") == late.size
+      for trip in late {
+        expect row.contains(" {trip.journey.end.time - trip.window.due} late")
+      }
+    }
+
+    buses = fleet.buses_needed(game.editor().timetable)
+    is_won = late_trips == 0 and buses <= game.level().buses
+    expect screen.contains("Everyone makes it") == is_won
+  }
+}
+
+type LevelIndex = Size where it < levels.all.size
