@@ -20,9 +20,20 @@ pub fn links(timetable: Timetable, footpaths: [Footpath]) -> List<Link> {
 
 // There's a ride from each stop to every later one, so that staying aboard isn't a change.
 fn rides(run: Run) -> List<Link> {
+  // No ride is made up, and none is left out.
+  claim every link in result { is_offered(link, run) }
+  claim every on in 0..run.stops.size { has_rides(result, run, on, run.stops.size) }
+
   var all = List<Link>()
   for on in 0..run.last() {
-    for off in on + 1..=run.last() {
+    invariant every link in all { is_offered(link, run) }
+    invariant every earlier in 0..on { has_rides(all, run, earlier, run.stops.size) }
+
+    for off in on + 1..run.stops.size {
+      invariant every link in all { is_offered(link, run) }
+      invariant every earlier in 0..on { has_rides(all, run, earlier, run.stops.size) }
+      invariant has_rides(all, run, on, off)
+
       held = run.timing.waits[on..off - 1].sum()
       all.push(Link {
         from: run.stops[on],
@@ -34,4 +45,29 @@ fn rides(run: Run) -> List<Link> {
   }
 
   all
+}
+
+// Says whether `link` is the ride between these two of a run's stops.
+spec fn is_ride(link: Link, run: Run, on: Int, off: Int) -> Bool {
+  if not 0 <= on < off < run.stops.size { return false }
+  leaves = run.timing.departs + run.drives[..on].sum() + run.timing.waits[..on].sum()
+  arrives = run.timing.departs + run.drives[..off].sum() + run.timing.waits[..off - 1].sum()
+  link.from == run.stops[on]
+    and link.to == run.stops[off]
+    and link.minutes == arrives - leaves
+    and link.bus is some(bus)
+    and bus.leaves == leaves.floor_mod(60)
+}
+
+spec fn is_offered(link: Link, run: Run) -> Bool {
+  any on in 0..run.stops.size {
+    any off in 0..run.stops.size { is_ride(link, run, on, off) }
+  }
+}
+
+// Says whether there's a ride from `on` to each later stop that comes before `end`.
+spec fn has_rides(found: [Link], run: Run, on: Int, end: Int) -> Bool {
+  every off in on + 1..end {
+    any link in found { is_ride(link, run, on, off) }
+  }
 }
