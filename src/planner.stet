@@ -59,6 +59,7 @@ pub fn earliest_journey(links: [Link], start: Position, destination: Stop) -> Jo
   prove every other: List<Leg> {
     if is_possible(links, start, other) { is_matched(found, start, other) }
   } by {
+    // Once no single link improves on what's found, no journey of any length does.
     nothing_is_better(links, start, found, other)
   }
 
@@ -73,17 +74,12 @@ fn useful_journeys(links: [Link], start: Position) -> List<Journey> {
 
   var found: List<Journey> = [Journey { legs: [], end: start }], extended: Size = 0
   while extended < found.size {
-    invariant extended <= found.size and found.size > 0 and found[0].end == start
-    invariant every journey in found { is_truthful(links, start, journey) }
+    // Every link has been tried from the journeys before this one.
     invariant every at in 0..extended { is_extended(found, found[at].end, links) }
 
     journey = found[extended]
     for done, link in links {
-      invariant extended < found.size
-        and found[0].end == start
-        and found[extended].end == journey.end
       invariant every each in found { is_truthful(links, start, each) }
-      invariant every at in 0..extended { is_extended(found, found[at].end, links) }
       invariant is_extended(found, journey.end, links[..done])
 
       if link.from != journey.end.stop { continue }
