@@ -86,7 +86,7 @@ const keys = [
   ("Tab, Shift-Tab", "follow another trip, leg by leg"),
   ("m", "see the map and the briefing"),
   ("u, r", "undo, or start the level again"),
-  ("s", "stuck? Take this number from a winning timetable"),
+  ("s", "copy this number from a winning timetable"),
   ("Esc", "choose a level"),
 ]
 
@@ -98,8 +98,8 @@ fn help() {
   )
   ui.text(
     "A bus needs {fleet.turnaround} minutes to turn around at each end, and a route needs a bus "
-      + "for each hour or part of an hour in its round trip. Win with the fewest minutes of "
-      + "travel for a ★."
+      + "for each hour or part of an hour in its round trip. Match the record for minutes of "
+      + "travel to earn a ★."
   )
   ui.column(() => {
     for (key, effect) in keys {

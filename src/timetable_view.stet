@@ -5,15 +5,17 @@ import ./clock { minute_text }
 import ./editor { Editor }
 import ./fleet
 import ./level { Level }
-import ./styles { editable, heading, line_style, muted, selected, span }
+import ./styles { bad, editable, heading, line_style, muted, selected, span }
 import ./timetable { Direction, Run, Service }
 
 // Room for a route's name and four stops.
 const stops_width = 70
 
-pub fn show(editor: Editor) {
+pub fn show(editor: Editor, level: Level) {
+  has_too_many_buses = fleet.buses_needed(editor.timetable) > level.buses
   heading([(0, "Timetable"), (stops_width - 1, "Round trip")])
   for index, service in editor.timetable {
+    is_to_blame = has_too_many_buses and fleet.buses_for(service) > 1
     for direction in Direction.all {
       run = service.run(direction)
       title = if direction is :out { run.line.title } else { "" }
@@ -22,7 +24,10 @@ pub fn show(editor: Editor) {
       cells = stop_cells(run, if is_on_row { editor.cursor.stop } else { none })
       ui.row(gap: 1, () => {
         ui.styled_text([label] + cells, wraps: false, width: :fixed(stops_width))
-        ui.label(fleet_note(service, direction).pad_start(9))
+        ui.label(
+          fleet_note(service, direction).pad_start(9),
+          style: if is_to_blame { bad } else { tui.Style {} },
+        )
       })
     }
   }

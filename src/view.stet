@@ -55,7 +55,7 @@ fn board(game: Game, rows: Size) {
       })
     }
 
-    ui.column(() => timetable_view.show(game.editor()))
+    ui.column(() => timetable_view.show(game.editor(), level))
     ui.column(() => residents_view.show(game))
     ui.column(() => journey_view.show(game))
   })
@@ -111,11 +111,10 @@ table title_style(award: Award) -> Style {
 }
 
 fn title_bar(game: Game) {
-  style = title_style(game.award())
-  ui.row(padding: (1, 0), style: style, () => {
-    ui.label("{game.level_index + 1}. {game.level().title}", style: style)
+  ui.row(padding: (1, 0), style: title_style(game.award()), () => {
+    ui.label("{game.level_index + 1}. {game.level().title}")
     ui.spacer()
-    ui.label(standing(game), style: style)
+    ui.label(standing(game))
   })
 }
 

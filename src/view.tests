@@ -197,3 +197,13 @@ test "whatever is pressed, the screen tells the truth about the timetable" (
 }
 
 type LevelIndex = Size where it < levels.all.size
+
+test "the title bar is highlighted all the way across" {
+  expect ui.highlighted_text(frame_after(0, "")).starts_with("1. The 8 O'Clock   ")
+}
+
+test "with too many buses, the routes that need a second are marked" {
+  marked = frame_after(2, "15").runs().flat_map(row => row.filter(run => run.style == styles.bad))
+  expect marked.any(run => run.text.contains("2 buses"))
+  expect not marked.any(run => run.text.contains("1 bus"))
+}
