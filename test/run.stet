@@ -1,6 +1,4 @@
-// Types into the built program, PROGRAM, on a terminal of its own, and checks what it draws.
-//
-// Keep this to starting, a key or two and quitting. Test whole screens with a ui.Session.
+// Plays the first level and the largest in the built program, PROGRAM, on a terminal of its own.
 import exec
 import net
 import settings
@@ -25,12 +23,21 @@ fn main() {
     input_permit: exec.any_input(),
   }
 
-  // To pass arguments, write "{program} ARG" in place of `program`.
   :started(child) = exec.start(program, options) else panic("it didn't start")
   terminal = Exec.stream(child, :input) else panic("it has no terminal")
   var screen = tui.Pane.new(80, 24, 0)
-  wait_for(terminal, edit screen, "Market")
-  terminal.add("q".bytes)
+  wait_for(terminal, edit screen, "Ada changes at Market")
+  terminal.add("\rjj10".bytes)
+  wait_for(terminal, edit screen, "Ada gets to work 50 min sooner.")
+  terminal.add("k41".bytes)
+  wait_for(terminal, edit screen, "★ Everyone makes it, in a record 38 min!")
+
+  // Esc and End choose the last level, where s copies each number from its solution.
+  terminal.add("\x1b".bytes)
+  wait_for(terminal, edit screen, "8. Everyone")
+  terminal.add("\x1b[F\r\r{"hhslslsj".repeat(8)}".bytes)
+  wait_for(terminal, edit screen, "★ Everyone makes it, in a record 362 min!")
+  terminal.add("qy".bytes)
 
   // Read to the end, since it can't end while the terminal's buffer is full.
   while tasks.limit_waits(10s, () => terminal.next()) is not none {}
