@@ -21,7 +21,7 @@ A trip reads like `08:00-08:25  53 late  ☂59  +59`: when they set off and when
 ## What's proved
 These hold for every timetable, for calls that return.
 - Given the town's rides and walks, the planned journey can really be made, with the whole time for each change and walk, at any minute of the hour. No other journey arrives sooner, and one is found if there is any.
-- Each run of a bus offers a ride from every stop to every later one at the timetable's times, and no others. Gathering the runs and footpaths into one network is only tested.
+- Each run of a bus offers a ride from every stop to every later one at the timetable's times, and no others. Reversing a route for its run back, and gathering the runs and footpaths into one network, are only tested.
 - Holding a bus delays the rest of its run by just that much, and nothing before it.
 - A route is charged enough buses to run it, and no fewer would do.
 - A level counts as won exactly when every planned trip is on time and the routes' buses add up to no more than you're given.
