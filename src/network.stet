@@ -47,7 +47,8 @@ fn rides(run: Run) -> List<Link> {
   all
 }
 
-// Says whether `link` is the ride between these two of a run's stops.
+// Says whether `link` is the ride between these two of a run's stops. Whatever part of it isn't
+// driving is spent held at a stop.
 spec fn is_ride(link: Link, run: Run, on: Int, off: Int) -> Bool {
   if not 0 <= on < off < run.stops.size { return false }
   leaves = run.timing.departs + run.drives[..on].sum() + run.timing.waits[..on].sum()
@@ -56,7 +57,9 @@ spec fn is_ride(link: Link, run: Run, on: Int, off: Int) -> Bool {
     and link.to == run.stops[off]
     and link.minutes == arrives - leaves
     and link.bus is some(bus)
+    and bus.line == run.line
     and bus.leaves == leaves.floor_mod(60)
+    and bus.held == link.minutes - run.drives[on..off].sum()
 }
 
 spec fn is_offered(link: Link, run: Run) -> Bool {
