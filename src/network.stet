@@ -1,16 +1,26 @@
 // Turns a timetable and the town's footpaths into the links that the planner searches.
 import ./clock { minute_of }
 import ./planner { Bus, Link }
-import ./timetable { Direction, Run, Timetable }
+import ./timetable { Run, Service, Timetable }
 import ./town { Footpath }
 
 pub fn links(timetable: Timetable, footpaths: [Footpath]) -> List<Link> {
+  // These are all of the town's rides and walks, and nothing else.
+  claim every link: Link { result.has(link) == is_in_town(link, timetable, footpaths) }
+
   var all = List<Link>()
-  for service in timetable {
-    for direction in Direction.all { all.append(rides(service.run(direction))) }
+  for done, service in timetable {
+    invariant every link: Link { all.has(link) == is_in_timetable(link, timetable[..done]) }
+
+    all.append(rides(service.run(:out)))
+    all.append(rides(service.run(:back)))
   }
 
-  for Footpath { from, to, minutes } in footpaths {
+  for done, Footpath { from, to, minutes } in footpaths {
+    invariant every link: Link {
+      all.has(link) == is_in_town(link, timetable, footpaths[..done])
+    }
+
     all.push(Link { from, to, minutes })
     all.push(Link { from: to, to: from, minutes })
   }
@@ -21,8 +31,7 @@ pub fn links(timetable: Timetable, footpaths: [Footpath]) -> List<Link> {
 // There's a ride from each stop to every later one, so that staying aboard isn't a change.
 fn rides(run: Run) -> List<Link> {
   // No ride is made up, and none is left out.
-  claim every link in result { is_offered(link, run) }
-  claim every on in 0..run.stops.size { has_rides(result, run, on, run.stops.size) }
+  claim every link: Link { result.has(link) == is_offered(link, run) }
 
   var all = List<Link>()
   for on in 0..run.last() {
@@ -45,6 +54,23 @@ fn rides(run: Run) -> List<Link> {
   }
 
   all
+}
+
+pub spec fn is_in_town(link: Link, timetable: [Service], footpaths: [Footpath]) -> Bool {
+  is_in_timetable(link, timetable) or any path in footpaths { is_walk(link, path) }
+}
+
+spec fn is_in_timetable(link: Link, timetable: [Service]) -> Bool {
+  any service in timetable {
+    is_offered(link, service.run(:out)) or is_offered(link, service.run(:back))
+  }
+}
+
+spec fn is_walk(link: Link, path: Footpath) -> Bool {
+  ends = (link.from, link.to)
+  link.bus is none
+    and link.minutes == path.minutes
+    and (ends == (path.from, path.to) or ends == (path.to, path.from))
 }
 
 // Says whether `link` is the ride between these two of a run's stops. Whatever part of it isn't

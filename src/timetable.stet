@@ -19,10 +19,22 @@ pub data Run { line: Line, stops: List<Stop>, drives: List<TravelMinutes>, timin
   where stops.size == drives.size + 1 and timing.waits.size == drives.size - 1
 
 pub fn Service.run(self, direction: Direction) -> Run {
+  // The run back takes the same roads in the opposite order, on its own timing.
+  claim result.line == @route.line
+  claim result.timing == if direction is :out { @out } else { @back }
+  claim is_in_order(result.stops, @route.stops, direction)
+  claim is_in_order(result.drives, @route.drives, direction)
+
   Route { line, stops, drives } = @route
   match direction {
     :out => Run { line, stops, drives, timing: @out }
     :back => Run { line, stops: stops.reversed(), drives: drives.reversed(), timing: @back }
+  }
+}
+
+spec fn is_in_order<T: Exact>(reached: [T], listed: [T], direction: Direction) -> Bool {
+  reached.size == listed.size and every at, item in reached {
+    item == listed[if direction is :out { at } else { listed.size - 1 - at }]
   }
 }
 
