@@ -38,7 +38,6 @@ pub fn Leg.end(self) -> Position {
   Position { stop: @link.to, time: @arrives(), is_off_bus: @link.bus is not none }
 }
 
-// Of journeys that arrive together, this chooses one with the fewest legs.
 pub fn earliest_journey(links: [Link], start: Position, destination: Stop) -> Journey? {
   // The journey can really be made, and it ends where and when it says.
   claim if result is some(journey) {
@@ -55,6 +54,14 @@ pub fn earliest_journey(links: [Link], start: Position, destination: Stop) -> Jo
     }
   }
 
+  // Of journeys that arrive together, it's one with the fewest legs.
+  claim every other: List<Leg> {
+    if is_possible(links, start, other) and stop_after(start, other) == destination {
+      result is some(journey)
+        and if journey.end.time == time_after(start, other) { journey.legs.size <= other.size }
+    }
+  }
+
   found = useful_journeys(links, start)
   prove every other: List<Leg> {
     if is_possible(links, start, other) { is_matched(found, start, other) }
@@ -68,19 +75,26 @@ pub fn earliest_journey(links: [Link], start: Position, destination: Stop) -> Jo
 
 // A breadth-first search, which keeps a journey unless one that it already has ends as well.
 fn useful_journeys(links: [Link], start: Position) -> List<Journey> {
-  claim result.size > 0 and result[0].end == start
+  claim result.size > 0 and result[0].end == start and result[0].legs.is_empty()
+  claim is_shortest_first(result)
   claim every journey in result { is_truthful(links, start, journey) }
-  claim every journey in result { is_extended(result, journey.end, links) }
+  claim every journey in result { is_extended(result, journey, links) }
 
   var found: List<Journey> = [Journey { legs: [], end: start }], extended: Size = 0
   while extended < found.size {
     // Every link has been tried from the journeys before this one.
-    invariant every at in 0..extended { is_extended(found, found[at].end, links) }
+    invariant every at in 0..extended { is_extended(found, found[at], links) }
+    invariant is_shortest_first(found)
+    invariant if extended < found.size {
+      every each in found { each.legs.size <= found[extended].legs.size + 1 }
+    }
 
     journey = found[extended]
     for done, link in links {
       invariant every each in found { is_truthful(links, start, each) }
-      invariant is_extended(found, journey.end, links[..done])
+      invariant is_extended(found, journey, links[..done])
+      invariant is_shortest_first(found)
+      invariant every each in found { each.legs.size <= journey.legs.size + 1 }
 
       if link.from != journey.end.stop { continue }
       leg = first_leg_on(link, journey.end)

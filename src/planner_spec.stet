@@ -37,11 +37,18 @@ spec fn is_truthful(links: [Link], start: Position, journey: Journey) -> Bool {
     and journey.end.is_off_bus == is_off_bus_after(start, journey.legs)
 }
 
-spec fn has_as_good(found: [Journey], stop: Stop, time: Int, is_off_bus: Bool) -> Bool {
+spec fn is_shortest_first(found: [Journey]) -> Bool {
+  every later in 0..found.size {
+    every earlier in 0..later { found[earlier].legs.size <= found[later].legs.size }
+  }
+}
+
+spec fn has_as_good(found: [Journey], stop: Stop, time: Int, is_off_bus: Bool, legs: Int) -> Bool {
   any journey in found {
     journey.end.stop == stop
       and journey.end.time <= time
       and (is_off_bus or not journey.end.is_off_bus)
+      and journey.legs.size <= legs
   }
 }
 
@@ -51,11 +58,17 @@ spec fn soonest_arrival(from: Position, link: Link) -> Int {
   at_door + (bus.leaves - at_door).floor_mod(60) + link.minutes
 }
 
-// No single link from here improves on what has been found.
-spec fn is_extended(found: [Journey], from: Position, links: [Link]) -> Bool {
+// No single link after this journey improves on what has been found.
+spec fn is_extended(found: [Journey], journey: Journey, links: [Link]) -> Bool {
   every link in links {
-    if link.from == from.stop {
-      has_as_good(found, link.to, soonest_arrival(from, link), link.bus is not none)
+    if link.from == journey.end.stop {
+      has_as_good(
+        found,
+        link.to,
+        soonest_arrival(journey.end, link),
+        link.bus is not none,
+        journey.legs.size + 1,
+      )
     }
   }
 }
@@ -66,14 +79,15 @@ spec fn is_matched(found: [Journey], start: Position, legs: [Leg]) -> Bool {
     stop_after(start, legs),
     time_after(start, legs),
     is_off_bus_after(start, legs),
+    legs.size,
   )
 }
 
 // By induction on the legs: something found ends as well as all but the last, and the search has
 // tried that last link from there.
 proof fn nothing_is_better(links: [Link], start: Position, found: [Journey], legs: [Leg]) {
-  require found.size > 0 and found[0].end == start
-  require every journey in found { is_extended(found, journey.end, links) }
+  require found.size > 0 and found[0].end == start and found[0].legs.is_empty()
+  require every journey in found { is_extended(found, journey, links) }
 
   claim if is_possible(links, start, legs) { is_matched(found, start, legs) }
 
