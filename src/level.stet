@@ -1,8 +1,12 @@
 // A level's residents, how they fare on a timetable, and whether that wins.
+part level_spec
+
 import ./clock { Minute, Time, minute_of }
 import ./fleet
 import ./network
-import ./planner { Journey, Link, Position, earliest_journey }
+import ./planner {
+  Journey, Leg, Link, Position, connects, earliest_journey, stop_after, time_after,
+}
 import ./timetable { Service, Timetable, Timing }
 import ./town { Footpath, Stop }
 
@@ -71,6 +75,20 @@ fn plan_trip(links: [Link], from: Stop, to: Stop, window: Window) -> Trip {
 
 // Returns each resident's trip to work and then their trip home.
 pub fn Level.trips(self, timetable: Timetable) -> List<[Trip; 2]> {
+  // Each is the best journey that this timetable and the level's footpaths allow.
+  claim result.size == @residents.size
+  claim every at, resident in @residents {
+    is_best(result[at][0], timetable, @footpaths, resident.home, resident.work, resident.morning)
+      and is_best(
+        result[at][1],
+        timetable,
+        @footpaths,
+        resident.work,
+        resident.home,
+        resident.evening,
+      )
+  }
+
   links = network.links(timetable, @footpaths)
   @residents.map(resident => [
     plan_trip(links, resident.home, resident.work, resident.morning),

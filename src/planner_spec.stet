@@ -2,11 +2,11 @@
 // planner's, so that a slip there can't change them too.
 part of planner
 
-spec fn stop_after(start: Position, legs: [Leg]) -> Stop {
+pub spec fn stop_after(start: Position, legs: [Leg]) -> Stop {
   if legs.last() is some(leg) { leg.link.to } else { start.stop }
 }
 
-spec fn time_after(start: Position, legs: [Leg]) -> Int {
+pub spec fn time_after(start: Position, legs: [Leg]) -> Int {
   if legs.last() is some(leg) { leg.leaves + leg.link.minutes } else { start.time }
 }
 
@@ -14,15 +14,18 @@ spec fn is_off_bus_after(start: Position, legs: [Leg]) -> Bool {
   if legs.last() is some(leg) { leg.link.bus is not none } else { start.is_off_bus }
 }
 
+spec fn is_possible(links: [Link], start: Position, legs: [Leg]) -> Bool {
+  connects(start, legs) and every leg in legs { links.has(leg.link) }
+}
+
 // Each leg starts where the one before it ended, and no sooner. A bus leaves at its own minute of
 // any hour, and getting to it from another bus takes the stop's time to change.
-spec fn is_possible(links: [Link], start: Position, legs: [Leg]) -> Bool {
+pub spec fn connects(start: Position, legs: [Leg]) -> Bool {
   leg = legs.last() else return true
   earlier = legs[..legs.size - 1]
   is_change = leg.link.bus is not none and is_off_bus_after(start, earlier)
   change_minutes = if is_change { leg.link.from.change_minutes } else { 0 }
-  is_possible(links, start, earlier)
-    and links.has(leg.link)
+  connects(start, earlier)
     and leg.link.from == stop_after(start, earlier)
     and leg.leaves >= time_after(start, earlier) + change_minutes
     and if leg.link.bus is some(bus) { leg.leaves.floor_mod(60) == bus.leaves } else { true }

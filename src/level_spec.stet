@@ -1,0 +1,40 @@
+// The rules for a resident's trip, in terms of the timetable and not of the planner's search.
+part of level
+
+// Says whether the town's buses and footpaths can take someone along these legs.
+spec fn is_way(
+  legs: [Leg],
+  timetable: [Service],
+  paths: [Footpath],
+  start: Position,
+  to: Stop,
+) -> Bool {
+  connects(start, legs)
+    and stop_after(start, legs) == to
+    and every leg in legs { network.is_in_town(leg.link, timetable, paths) }
+}
+
+// The trip can be made, no other way arrives sooner, and none arrives as soon with fewer legs.
+spec fn is_best(
+  trip: Trip,
+  timetable: [Service],
+  paths: [Footpath],
+  from: Stop,
+  to: Stop,
+  window: Window,
+) -> Bool {
+  start = Position { stop: from, time: window.ready }
+  legs = trip.journey.legs
+  arrives = trip.journey.end.time
+  trip.from == from
+    and trip.to == to
+    and trip.window == window
+    and is_way(legs, timetable, paths, start, to)
+    and arrives == time_after(start, legs)
+    and every other: List<Leg> {
+      if is_way(other, timetable, paths, start, to) {
+        arrives < time_after(start, other)
+          or (arrives == time_after(start, other) and legs.size <= other.size)
+      }
+    }
+}
