@@ -17,7 +17,11 @@ pub fn Game.level(self) -> read Level { levels.all[@level_index] }
 pub fn Game.editor(self) -> read Editor { @attempts[@level_index].editor }
 
 // What the timetable on the screen earns.
-pub fn Game.award(self) -> Award { @level().award(@editor().timetable) }
+pub fn Game.award(self) -> Award {
+  claim result == levels.all[@level_index].award(@attempts[@level_index].editor.timetable)
+
+  @level().award(@editor().timetable)
+}
 
 // Every edit goes through here, so that an award is kept even if the next edit spoils it.
 pub fn Game.change(edit self, change: fn(edit Editor, Level)) {

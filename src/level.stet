@@ -97,6 +97,9 @@ pub fn Level.trips(self, timetable: Timetable) -> List<[Trip; 2]> {
 }
 
 pub fn Level.total_minutes(self, timetable: Timetable) -> Int {
+  claim result
+    == @trips(timetable).sum(day => minutes_from_ready(day[0]) + minutes_from_ready(day[1]))
+
   @trips(timetable).sum(day => day[0].minutes() + day[1].minutes())
 }
 
@@ -106,34 +109,26 @@ pub fn Level.record(self) -> Int { @total_minutes(@solution) }
 pub fn Level.is_won_by(self, timetable: Timetable) -> Bool {
   claim result
     == (timetable.sum(service => fleet.buses_for(service)) <= @buses
-      and every resident in @residents {
-        is_there_in_time(
-          network.links(timetable, @footpaths),
-          resident.home,
-          resident.work,
-          resident.morning,
-        )
-          and is_there_in_time(
-            network.links(timetable, @footpaths),
-            resident.work,
-            resident.home,
-            resident.evening,
-          )
-      })
+      and can_all_be_on_time(self, timetable))
 
   fleet.buses_needed(timetable) <= @buses
     and @trips(timetable).all(day => day[0].is_on_time() and day[1].is_on_time())
-}
-
-spec fn is_there_in_time(links: [Link], from: Stop, to: Stop, window: Window) -> Bool {
-  earliest_journey(links, Position { stop: from, time: window.ready }, to) is some(journey)
-    and journey.end.time <= window.due
 }
 
 // From worst to best.
 pub type Award = nothing | tick | star
 
 pub fn Level.award(self, timetable: Timetable) -> Award {
+  // A level is won exactly when there are enough buses, and everyone has a way to be on time.
+  claim (result is not :nothing)
+    == (timetable.sum(service => fleet.buses_for(service)) <= @buses
+      and can_all_be_on_time(self, timetable))
+
+  // A win earns a star exactly when it takes no more minutes than the level's own solution.
+  claim if result is not :nothing {
+    (result is :star) == (@total_minutes(timetable) <= @total_minutes(@solution))
+  }
+
   if not @is_won_by(timetable) { return :nothing }
   if @total_minutes(timetable) <= @record() { :star } else { :tick }
 }

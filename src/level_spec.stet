@@ -38,3 +38,25 @@ spec fn is_best(
       }
     }
 }
+
+spec fn minutes_from_ready(trip: Trip) -> Int { trip.journey.end.time - trip.window.ready }
+
+spec fn can_be_on_time(
+  timetable: [Service],
+  paths: [Footpath],
+  from: Stop,
+  to: Stop,
+  window: Window,
+) -> Bool {
+  start = Position { stop: from, time: window.ready }
+  any legs: List<Leg> {
+    is_way(legs, timetable, paths, start, to) and time_after(start, legs) <= window.due
+  }
+}
+
+spec fn can_all_be_on_time(level: Level, timetable: [Service]) -> Bool {
+  every resident in level.residents {
+    can_be_on_time(timetable, level.footpaths, resident.home, resident.work, resident.morning)
+      and can_be_on_time(timetable, level.footpaths, resident.work, resident.home, resident.evening)
+  }
+}
