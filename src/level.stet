@@ -57,6 +57,14 @@ pub fn Trip.is_on_time(self) -> Bool { @arrives() <= @window.due }
 pub data Gap { changing: Int, in_rain: Int }
 
 pub fn Trip.gap_before(self, leg: Size) -> Gap {
+  // The two parts fill the time until the leg, and only going from bus to bus is a change.
+  claim result.changing == minutes_changing(@journey.legs, leg)
+  claim time_after(start_of(self), @journey.legs[..leg]) + result.changing + result.in_rain
+    == @journey.legs[leg].leaves
+
+  // Nobody is shown leaving before they're ready.
+  claim if connects(start_of(self), @journey.legs) { result.in_rain >= 0 }
+
   legs = @journey.legs
   from = if leg == 0 { Position { stop: @from, time: @window.ready } } else { legs[leg - 1].end() }
   ready = if legs[leg].link.bus is none { from.time } else { from.can_board() }
@@ -64,6 +72,10 @@ pub fn Trip.gap_before(self, leg: Size) -> Gap {
 }
 
 pub fn Trip.minutes_in_rain(self) -> Int {
+  // It's every minute of the trip that isn't spent aboard, on a footpath or changing buses.
+  claim result
+    == time_after(start_of(self), @journey.legs) - @window.ready - minutes_busy(@journey.legs)
+
   List.filled_by(@journey.legs.size, leg => @gap_before(leg).in_rain).sum()
 }
 

@@ -60,3 +60,16 @@ spec fn can_all_be_on_time(level: Level, timetable: [Service]) -> Bool {
       and can_be_on_time(timetable, level.footpaths, resident.work, resident.home, resident.evening)
   }
 }
+
+spec fn start_of(trip: Trip) -> Position { Position { stop: trip.from, time: trip.window.ready } }
+
+// The time to change buses just before this leg.
+spec fn minutes_changing(legs: [Leg], at: Int) -> Int {
+  is_change =
+    1 <= at < legs.size and legs[at - 1].link.bus is not none and legs[at].link.bus is not none
+  if is_change { legs[at - 1].link.to.change_minutes } else { 0 }
+}
+
+spec fn minutes_busy(legs: [Leg]) -> Int {
+  range_list(0, legs.size).sum(at => minutes_changing(legs, at) + legs[at].link.minutes)
+}
