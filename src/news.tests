@@ -16,3 +16,10 @@ test "a hold helps one resident, and delays another who's aboard" {
   expect describe(level, too_short, level.solution)
     == "Elsa gets to work 59 min sooner. Flo now sits in a held bus for 2 min."
 }
+
+test "the last resident of a large town is news too" {
+  level = levels.all[6]
+  var later = level.solution
+  later[2].back.waits[1] += 1  // She waits a minute at Mill, and now another at Bridge.
+  expect describe(level, level.solution, later) == "Yara now stands in the rain for 2 min."
+}
