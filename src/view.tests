@@ -1,6 +1,10 @@
 // A Session runs the view with no terminal.
+import random
 import extra/tui { Frame }
+import ./clock { Minute }
 import ./levels
+import ./screen_model { expected_rows, words_of }
+import ./timetable { Direction, Timetable }
 
 const up = "\x1b[A"
 const down = "\x1b[B"
@@ -177,6 +181,7 @@ test "whatever is pressed, the screen tells the truth about the timetable" (
     if player.app.dialog is not none { continue }
 
     game = player.app.game
+    expect_true_screen(game, screen)
     trips = game.level().trips(game.editor().timetable)
     var late_trips = 0
     for at, resident in game.level().residents {
@@ -206,4 +211,51 @@ test "with too many buses, the routes that need a second are marked" {
   marked = frame_after(2, "15").runs().flat_map(row => row.filter(run => run.style == styles.bad))
   expect marked.any(run => run.text.contains("2 buses"))
   expect not marked.any(run => run.text.contains("1 bus"))
+}
+
+// Compares every word of the board with the model's, apart from the map. Anything that was cut off
+// or pushed off the screen is a difference too.
+fn expect_true_screen(game: Game, screen: Str) {
+  rows = screen.lines().map(line => words_of(line)).filter(row => not row.is_empty())
+  timetable_row = rows.find("Timetable Round trip") else panic("there's no timetable in {screen}")
+  title = rows[0].trim_prefix("{game.level_index + 1}. ")
+  followed = game.attempts[game.level_index].followed
+  expect [Text(title)] + rows[timetable_row..rows.size - 1]
+    == expected_rows(game.level(), game.editor().previous, game.editor().timetable, followed)
+  expect rows[rows.size - 1].ends_with("q quit")
+}
+
+fn Player.change_to(edit self, timetable: Timetable) {
+  @app.game.change((edit editor, _) => editor.change_to(timetable))
+}
+
+// Changes some numbers at random. Long holds make for the oddest journeys, so they come up often.
+fn scrambled(take timetable: Timetable, changes: Size, edit rng: random.Rng) -> Timetable {
+  for _ in 0..changes {
+    edit service = timetable[rng.below(timetable.size)]
+    stop = rng.below(service.route.drives.size)
+    minutes: Minute = if stop > 0 and rng.below(3) == 0 { 59 } else { rng.below(60) }
+    service.set(Direction.all[rng.below(2)], stop, minutes)
+  }
+
+  timetable
+}
+
+fn Player.follow_every_trip(edit self) {
+  for _ in 0..@app.game.level().residents.size * 2 {
+    screen = @press("\t").text()
+    expect_true_screen(@app.game, screen)
+  }
+}
+
+test "after any edit, the screen says what a model does of every trip" (
+  level: LevelIndex,
+  seed: u64,
+) {
+  var player = Player.on_level(level), rng = random.new(seed)
+  player.session.resize((120, 50))
+  before = scrambled(levels.all[level].solution, [0, 2, 50][rng.below(3)], edit rng)
+  player.change_to(before)
+  player.change_to(scrambled(before, [1, 50][rng.below(2)], edit rng))
+  player.follow_every_trip()
 }
