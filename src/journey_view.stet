@@ -1,4 +1,4 @@
-// The trip that the player is following, a leg to a row.
+// The trip that the player is following, leg by leg.
 import extra/term_ui as ui
 import extra/tui { Run }
 import ./clock { hour, time_text }
@@ -6,16 +6,33 @@ import ./game { Game }
 import ./level { Trip }
 import ./styles { bad, heading, line_style, muted, rain_style, span }
 
-pub fn show(game: Game) {
+// Each leg has a row, unless that would take more than `leg_rows`.
+pub fn show(game: Game, leg_rows: Int) {
   (at, way) = game.followed()
   resident = game.level().residents[at]
   trip = game.level().trips(game.editor().timetable)[at][way]
   start = "at {trip.from.title} from {time_text(trip.window.ready)}"
   end = "due at {trip.to.title} by {time_text(trip.window.due)}"
   heading([(0, "{resident.name} the {resident.job}: {start}, {end}")])
-  for leg in 0..trip.journey.legs.size {
-    ui.styled_text(leg_cells(trip, leg) + remarks(trip, leg), wraps: false)
+  legs = trip.journey.legs.size
+  if legs <= leg_rows {
+    for leg in 0..legs {
+      ui.styled_text(leg_cells(trip, leg) + remarks(trip, leg), wraps: false)
+    }
+  } else {
+    for leg in 0..legs by 2 {
+      var cells = short_leg(trip, leg)
+      if leg + 1 < legs { cells.append(short_leg(trip, leg + 1)) }
+      ui.styled_text(cells, wraps: false)
+    }
   }
+}
+
+// Takes half a row, which leaves room for just the rain.
+fn short_leg(trip: Trip, at: Size) -> List<Run> {
+  rain = trip.gap_before(at).in_rain
+  leg_cells(trip, at)
+    + [span((if rain > 0 { "  ☂{rain}" } else { "" }).pad_end(7), rain_style(rain))]
 }
 
 fn leg_cells(trip: Trip, at: Size) -> List<Run> {

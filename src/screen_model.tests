@@ -138,10 +138,19 @@ fn trip_cells(ready: Int, due: Int, now: Story, earlier: Story) -> Text {
   cells
 }
 
-fn leg_row(stage: Stage) -> Text {
+fn leg_cells(stage: Stage) -> Text {
   Leg { link, leaves } = stage.leg
-  var row = "{stage.means} {link.from.title} {of_day(leaves)}"
-  row.add(" ▸ {link.to.title} {of_day(leaves + link.minutes)}")
+  "{stage.means} {link.from.title} {of_day(leaves)} ▸ {link.to.title} {of_day(leaves + link.minutes)}"
+}
+
+fn paired_row(stages: [Stage]) -> Text {
+  stages
+    .map(stage => leg_cells(stage) + if stage.rain > 0 { " ☂{stage.rain}" } else { "" })
+    .join(" ")
+}
+
+fn leg_row(stage: Stage) -> Text {
+  var row = leg_cells(stage)
   if stage.changing > 0 { row.add(" {stage.changing} to change") }
   if stage.rain > 0 { row.add(" ☂{stage.rain}") }
   if stage.rain > 30 { row.add(" missed by {60 - stage.rain}") }
@@ -181,6 +190,7 @@ pub fn expected_rows(
   before: Timetable?,
   timetable: Timetable,
   followed: Size,
+  pairs_legs: Bool,
 ) -> List<Text> {
   told = stories(level, timetable)
   earlier = stories(level, before else timetable)
@@ -218,7 +228,10 @@ pub fn expected_rows(
   rows.push(
     "{resident.name} the {resident.job}: {start}, due at {to.title} by {of_day(window.due)}"
   )
-  rows.append(told[followed].stages.map(stage => leg_row(stage)))
+  for stages in told[followed].stages.chunks(if pairs_legs { 2 } else { 1 }) {
+    rows.push(if pairs_legs { paired_row(stages) } else { leg_row(stages[0]) })
+  }
+
   if before is not none { rows.push(news(level, earlier, told)) }
   rows.map(row => words_of(row))
 }

@@ -40,11 +40,13 @@ pub fn show(edit app: App) {
 fn board(game: Game, rows: Size) {
   level = game.level()
   routes = level.solution.size
-  longest_journey = routes + level.footpaths.size
-  spare_rows = rows - fixed_rows - routes * 2 - level.residents.size - longest_journey
-  map_rows = map_view.height(level) + 1
-  has_map = spare_rows >= map_rows
-  has_gaps = spare_rows >= if has_map { map_rows + 4 } else { 3 }
+  free_rows = rows - fixed_rows - routes * 2 - level.residents.size
+  long_journey = routes + level.footpaths.size
+  has_map = free_rows - long_journey > map_view.height(level)
+  map_rows = if has_map { map_view.height(level) + 1 } else { 0 }
+  gaps = if has_map { 4 } else { 3 }
+  has_gaps = free_rows - long_journey - map_rows >= gaps
+  leg_rows = free_rows - map_rows - if has_gaps { gaps } else { 0 }
 
   ui.column(gap: if has_gaps { 1 } else { 0 }, () => {
     title_bar(game)
@@ -57,7 +59,7 @@ fn board(game: Game, rows: Size) {
 
     ui.column(() => timetable_view.show(game.editor(), level))
     ui.column(() => residents_view.show(game))
-    ui.column(() => journey_view.show(game))
+    ui.column(() => journey_view.show(game, leg_rows))
   })
 
   ui.spacer()

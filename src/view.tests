@@ -176,12 +176,13 @@ test "whatever is pressed, the screen tells the truth about the timetable" (
   for choice in choices.first_items(60) {
     events = player.session.active_events()
     player.session.send_event(events[choice % events.size])
-    screen = player.press("").text()
+    frame = player.press("")
+    screen = frame.text()
     if player.session.has_quit() { return }
     if player.app.dialog is not none { continue }
 
     game = player.app.game
-    expect_true_screen(game, screen)
+    expect_true_screen(game, frame)
     trips = game.level().trips(game.editor().timetable)
     var late_trips = 0
     for at, resident in game.level().residents {
@@ -215,14 +216,24 @@ test "with too many buses, the routes that need a second are marked" {
 
 // Compares every word of the board with the model's, apart from the map. Anything that was cut off
 // or pushed off the screen is a difference too.
-fn expect_true_screen(game: Game, screen: Str) {
-  rows = screen.lines().map(line => words_of(line)).filter(row => not row.is_empty())
-  timetable_row = rows.find("Timetable Round trip") else panic("there's no timetable in {screen}")
+fn expect_true_screen(game: Game, frame: Frame) {
+  rows = frame.text().lines().map(line => words_of(line)).filter(row => not row.is_empty())
+  timetable_row = rows.find("Timetable Round trip") else panic("there's no timetable")
   title = rows[0].trim_prefix("{game.level_index + 1}. ")
+  (level, editor) = (game.level(), game.editor())
   followed = game.attempts[game.level_index].followed
+  legs = level.trips(editor.timetable)[followed / 2][followed % 2].journey.legs.size
+  pairs_legs = legs > rows_for_legs(frame)
   expect [Text(title)] + rows[timetable_row..rows.size - 1]
-    == expected_rows(game.level(), game.editor().previous, game.editor().timetable, followed)
+    == expected_rows(level, editor.previous, editor.timetable, followed, pairs_legs)
   expect rows[rows.size - 1].ends_with("q quit")
+}
+
+// They lie between the followed trip's heading and the two rows for the news and the keys.
+fn rows_for_legs(frame: Frame) -> Int {
+  heading = frame.text().lines().find_where(line => line.contains(", due at "))
+    else panic("no trip is followed")
+  frame.rows - heading - 3
 }
 
 fn Player.change_to(edit self, timetable: Timetable) {
@@ -243,19 +254,104 @@ fn scrambled(take timetable: Timetable, changes: Size, edit rng: random.Rng) -> 
 
 fn Player.follow_every_trip(edit self) {
   for _ in 0..@app.game.level().residents.size * 2 {
-    screen = @press("\t").text()
-    expect_true_screen(@app.game, screen)
+    frame = @press("\t")
+    expect_true_screen(@app.game, frame)
   }
 }
 
-test "after any edit, the screen says what a model does of every trip" (
+type Columns = Int where 80 <= it <= 120
+type Rows = Int where 24 <= it <= 50
+
+test "after any edit and at any size, the screen says what a model does of every trip" (
   level: LevelIndex,
+  size: (Columns, Rows),
   seed: u64,
 ) {
   var player = Player.on_level(level), rng = random.new(seed)
-  player.session.resize((120, 50))
+  player.session.resize(size)
   before = scrambled(levels.all[level].solution, [0, 2, 50][rng.below(3)], edit rng)
   player.change_to(before)
   player.change_to(scrambled(before, [1, 50][rng.below(2)], edit rng))
   player.follow_every_trip()
+}
+
+// Each row has a run's departure and then its waits, as the table does.
+fn timed(level: Size, rows: [List<Minute>]) -> Timetable {
+  var timetable = levels.all[level].solution
+  for row, settings in rows {
+    for stop, minutes in settings {
+      timetable[row / 2].set(Direction.all[row % 2], stop, minutes)
+    }
+  }
+
+  timetable
+}
+
+// Ada goes right around the town, to catch the Red bus that's held at Quay.
+const six_legs: List<List<Minute>> = [
+  [38, 59, 59],
+  [59, 41, 0],
+  [46, 59, 0],
+  [50, 4, 59],
+  [30, 0, 59],
+  [33, 0, 0],
+  [9, 59, 0],
+  [5, 59, 59],
+]
+
+// Bea's way to work.
+const five_legs: List<List<Minute>> = [
+  [38, 59, 59],
+  [13, 41, 59],
+  [46, 59, 0],
+  [50, 4, 59],
+  [30, 0, 59],
+  [31, 0, 59],
+  [9, 17, 0],
+  [5, 51, 59],
+]
+
+test "the longest journeys fit at every height" {
+  (rows, resident, legs) = each((six_legs, 3, 6), (five_legs, 4, 5))
+  expect levels.all[7].trips(timed(7, rows))[resident][0].journey.legs.size == legs
+  var player = Player.on_level(7)
+  player.change_to(timed(7, rows))
+  player.follow_every_trip_at_every_height()
+}
+
+fn Player.follow_every_trip_at_every_height(edit self) {
+  for rows in 24..=45 {
+    @session.resize((80, rows))
+    @follow_every_trip()
+  }
+}
+
+test "every level fits at every height, with the map and without it" {
+  var player = Player.on_level(each(0..levels.all.size))
+  _ = player.press("+")
+  player.follow_every_trip_at_every_height()
+}
+
+test "legs that don't have a row each go two to a row" {
+  var player = Player.on_level(7)
+  player.change_to(timed(7, six_legs))
+  screen = player.press("\t".repeat(6)).text()
+  expect screen.lines()[18..21] == [
+    "Blue  Mill   06:46 ▸ Market 06:54  ☂56  Red   Market 07:00 ▸ Church 07:08  ☂4",
+    "Gold  Church 07:17 ▸ School 07:24  ☂7   Green School 07:30 ▸ Ferry  07:48  ☂4",
+    "Walk  Ferry  07:48 ▸ Quay   07:53       Red   Quay   07:53 ▸ Depot  08:04",
+  ]
+}
+
+test "the widest row of a journey fits" {
+  var player = Player.on_level(3)
+  player.change_to(timed(3, [[16, 9, 0], [53, 0, 0], [44, 59, 59], [35, 17, 44]]))
+  frame = player.press("")
+  expect_true_screen(player.app.game, frame)
+  expect frame.text().lines().any(line => line.ends_with("held aboard") and line.char_count() == 80)
+}
+
+test "every dialog fits the smallest terminal" {
+  screen = screen_after(each(0..levels.all.size), each("m", "?", escape, "+q"))
+  expect not screen.contains("…") and screen.contains("╰")
 }
