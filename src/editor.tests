@@ -80,3 +80,73 @@ test "undo always leads back to the first timetable" (steps: List<Step>) {
   for _ in steps { editor.undo() }
   expect editor.timetable == two_routes
 }
+
+// The timetable's numbers, as the table has them.
+type Numbers = List<List<Minute>>
+
+fn numbers_in(timetable: Timetable) -> Numbers {
+  timetable.flat_map(service => [
+    [service.out.departs].list() + service.out.waits,
+    [service.back.departs].list() + service.back.waits,
+  ])
+}
+
+// A model of the editor. `past` has the numbers and the cursor from before each edit.
+type Table {
+  numbers: Numbers,
+  row: Int = 0,
+  column: Int = 0,
+  previous: Numbers? = none,
+  past: List<(Numbers, Int, Int)> = [],
+}
+
+fn Table.write(edit self, minutes: Minute) {
+  @previous = @numbers
+  if @numbers[@row][@column] != minutes { @past.push((@numbers, @row, @column)) }
+  @numbers[@row][@column] = minutes
+}
+
+test "an edit changes only the number under the cursor, and is compared with what it replaced" (
+  steps: List<Step>,
+) {
+  var editor = Editor(two_routes), model = Table { numbers: numbers_in(two_routes) }
+
+  // A digit that was just typed, and the model from before it.
+  var typed: (Digit, Table)? = none
+  for step in steps {
+    first = typed.take()
+    match step {
+      :move(rows, stops) => {
+        editor.move(rows, stops)
+        model.row = (model.row + rows).clamp(0, 3)
+        model.column = (model.column + stops).clamp(0, model.numbers[model.row].size - 1)
+      }
+      :nudge(minutes) => {
+        editor.nudge(minutes)
+        sum = model.numbers[model.row][model.column] + minutes
+        model.write(if model.column == 0 { sum.floor_mod(60) } else { sum.clamp(0, 59) })
+      }
+      :digit(digit) => {
+        editor.type_digit(digit)
+        if first is some((tens, before)) and tens < 6 {
+          model = before
+          model.write(tens * 10 + digit)
+        } else {
+          typed = (digit, model)
+          model.write(digit)
+        }
+      }
+      :undo => {
+        editor.undo()
+        if model.past.pop() is some((numbers, row, column)) {
+          model = Table { ..model, numbers, row, column, previous: model.numbers }
+        }
+      }
+    }
+
+    expect numbers_in(editor.timetable) == model.numbers
+    expect editor.previous.map(timetable => numbers_in(timetable)) == model.previous
+    expect editor.timetable.map(service => service.route)
+      == two_routes.map(service => service.route)
+  }
+}
