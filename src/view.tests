@@ -101,6 +101,13 @@ test "the list of levels shows awards, and opens any level" {
   expect screen_after(0, "{escape}{down}{down}\r").contains("Dev and Elsa each need")
 }
 
+test "the list of levels keeps the best award, whichever came first" {
+  expect screen_after(0, "{down}{down}10{up}43{escape}").contains("✓ 1. The 8 O'Clock")
+  expect screen_after(0, "{down}{down}10{up}43--{escape}").contains("★ 1. The 8 O'Clock")
+  expect screen_after(0, "{first_level_won}+{escape}").contains("★ 1. The 8 O'Clock")
+  expect screen_after(0, "{first_level_won}{escape}").contains("  2. Top of the Hour")
+}
+
 test "? shows how to play" {
   expect screen_after(0, "?").contains("Buses repeat every hour")
 }
@@ -199,10 +206,18 @@ test "whatever is pressed, the screen tells the truth about the timetable" (
     buses = fleet.buses_needed(game.editor().timetable)
     is_won = late_trips == 0 and buses <= game.level().buses
     expect screen.contains("Everyone makes it") == is_won
+    expect screen.contains("\nEnter ") == is_won
   }
 }
 
 type LevelIndex = Size where it < levels.all.size
+
+test "being on time with too many buses isn't shown as a win" {
+  var player = Player.on_level(3)
+  player.change_to(timed(3, [[31, 0, 0], [0, 2, 0], [1, 2, 0], [31, 0, 5]]))
+  expect player.press("\r").text().contains("On time: 8 of 8   TOO MANY BUSES: 3 of 2")
+  expect player.app.game.level_index == 3 and player.app.game.attempts[3].best == :nothing
+}
 
 test "the title bar is highlighted all the way across" {
   expect ui.highlighted_text(frame_after(0, "")).starts_with("1. The 8 O'Clock   ")
@@ -227,6 +242,24 @@ fn expect_true_screen(game: Game, frame: Frame) {
   expect [Text(title)] + rows[timetable_row..rows.size - 1]
     == expected_rows(level, editor.previous, editor.timetable, followed, pairs_legs)
   expect rows[rows.size - 1].ends_with("q quit")
+  expect_true_colors(frame)
+}
+
+// In the table of residents, being late or delayed is red, and being in time or sooner is green.
+fn expect_true_colors(frame: Frame) {
+  for row in frame.runs() {
+    for run in row {
+      words = run.text.words().list()
+      if run.style == styles.good {
+        expect not words.any(word => word == "late" or word.starts_with("+"))
+      } else {
+        expect not words.has("early") and not run.text.contains("on time")
+      }
+
+      if words.has("late") { expect run.style == styles.bad }
+      if run.style == styles.bad { expect not words.any(word => word.starts_with("-")) }
+    }
+  }
 }
 
 // They lie between the followed trip's heading and the two rows for the news and the keys.
