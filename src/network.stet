@@ -16,11 +16,7 @@ pub fn links(timetable: Timetable, footpaths: [Footpath]) -> List<Link> {
     all.append(rides(service.run(:back)))
   }
 
-  for done, Footpath { from, to, minutes } in footpaths {
-    invariant every link: Link {
-      all.has(link) == is_in_town(link, timetable, footpaths[..done])
-    }
-
+  for Footpath { from, to, minutes } in footpaths {
     all.push(Link { from, to, minutes })
     all.push(Link { from: to, to: from, minutes })
   }

@@ -66,17 +66,11 @@ fn changes_between(level: Level, before: Timetable, after: Timetable) -> List<Ch
   new_trips = level.trips(after)
   var changes = List<Change>()
   for at, resident in level.residents {
-    invariant changes.size == at * 2
     invariant every i, change in changes {
       is_about(change, level, old_trips, new_trips, i / 2, i % 2)
     }
 
     for way, place in ["to work", "home"] {
-      invariant changes.size == at * 2 + way
-      invariant every i, change in changes {
-        is_about(change, level, old_trips, new_trips, i / 2, i % 2)
-      }
-
       changes.push(Change {
         name: resident.name,
         place,

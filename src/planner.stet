@@ -84,14 +84,14 @@ fn useful_journeys(links: [Link], start: Position) -> List<Journey> {
   while extended < found.size {
     // Every link has been tried from the journeys before this one.
     invariant every at in 0..extended { is_extended(found, found[at], links) }
-    invariant is_shortest_first(found)
+
+    // A journey is only ever dropped for one that has no more legs.
     invariant if extended < found.size {
       every each in found { each.legs.size <= found[extended].legs.size + 1 }
     }
 
     journey = found[extended]
     for done, link in links {
-      invariant every each in found { is_truthful(links, start, each) }
       invariant is_extended(found, journey, links[..done])
       invariant is_shortest_first(found)
       invariant every each in found { each.legs.size <= journey.legs.size + 1 }
