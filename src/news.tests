@@ -23,3 +23,10 @@ test "the last resident of a large town is news too" {
   later[2].back.waits[1] += 1  // She waits a minute at Mill, and now another at Bridge.
   expect describe(level, level.solution, later) == "Yara now stands in the rain for 2 min."
 }
+
+test "time in a held bus adds up over a trip's rides" {
+  level = Level { ..levels.all[7], residents: levels.all[7].residents[4..5] }
+  var held = copy level.solution
+  held[3].out.waits[1] = 59  // Bea is held for 2 minutes on Red already, and now on Gold too.
+  expect describe(level, level.solution, held) == "Bea now sits in a held bus for 61 min."
+}

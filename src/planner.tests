@@ -52,3 +52,9 @@ test "there's no journey to a stop that nothing reaches, and an empty one to whe
   expect arrival([ride(:market, :farm, 0, 5)], 0, :market) is none
   expect arrival([], 7, :farm) == 7
 }
+
+test "a tie goes to the fewest legs, even if the longer journey ends on foot" {
+  longer = [ride(:farm, :quay, 0, 15), Link { from: :quay, to: :ferry, minutes: 5 }]
+  direct = [ride(:farm, :ferry, 0, 20)]
+  expect from_farm(each(longer[..] + direct, direct[..] + longer), 0, :ferry)?.legs.size == 1
+}
