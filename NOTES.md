@@ -12,7 +12,7 @@
 5. A route is charged the fewest buses that can really run it.
 6. A level is won only when everyone is on time with no more buses than you're given, and every level can be won.
 7. What the screen says about the residents is true of the timetable that it shows.
-8. Everything fits on a terminal of 80 by 24 or larger.
+8. Nothing is cut off on a terminal of 80 by 24 or larger.
 
 ## Other rules
 - A route runs out and back along the same stops. Each direction has its own departure minute, and a wait of 0 to 59 minutes at each stop between its ends.
@@ -21,10 +21,10 @@
 - Each stop has its own time to change buses. It applies only from one bus to another: not when setting off, staying aboard, arriving or using a footpath, which has its own time.
 - A bus can be caught in the minute that it leaves, and arriving in the minute that you're due is on time.
 - Of journeys that arrive together, a resident takes one with the fewest legs.
-- Time in the rain is time standing at a stop, including the first. Walking and sitting in a held bus don't count.
+- Time in the rain is time standing at a stop, including the first. Walking and sitting in a held bus don't count, but nobody boards until their bus leaves, so a hold at the stop where they get on does.
 - If the followed trip has more legs than there are rows for, they go two to a row, with just their times and rain.
 - A trip's minutes run from when the resident is ready until they arrive, and a level's total adds up every trip.
 - The list of levels keeps each one's best award, even if later edits spoil the timetable. Hints don't affect awards.
 - A typed digit takes effect at once. A second makes a two-digit number with it, as one edit, unless that would be 60 or more or the cursor has moved.
-- The news names only the trip that gained the most and the one that lost the most.
+- The news names only the trip that gained the most and the one that lost the most, and the first in the table if several tie. It puts a loss down to the rain if that grew, or else to a held bus if that did.
 - `q` asks first if you've edited anything. Ctrl-C doesn't.

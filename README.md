@@ -19,16 +19,22 @@ It needs a terminal of at least 80 by 24. To win the first level, press Enter, D
 A trip reads like `08:00-08:25  53 late  ☂59  +59`: when they set off and when they're due, how they did, their minutes in the rain, and what your last edit did to their arrival.
 
 ## What's proved
-These hold for every timetable, for calls that return.
-- Given the town's rides and walks, the planned journey can really be made, with the whole time for each change and walk, at any minute of the hour. No other journey arrives sooner, and one is found if there is any.
-- Each run of a bus offers a ride from every stop to every later one at the timetable's times, and no others. Reversing a route for its run back, and gathering the runs and footpaths into one network, are only tested.
+These hold for every level and timetable, for calls that return.
+- Each resident's trip to work and home can really be made on the timetable's buses and the level's footpaths, with the whole time for each change and walk, at any minute of the hour. No other way arrives sooner, and none arrives as soon with fewer legs. The planner finds a journey if there is any.
+- Every ride in a trip has its own route's line and times, out or back, and counts as held just the waits between getting on and getting off.
+- A trip's minutes in the rain are all those that aren't spent aboard, on a footpath or changing from one bus to another. The time before each leg is divided in the same way.
+- Given the timetables before and after an edit, the news picks a trip that gained the most and one that lost the most, among all the residents. It picks none only if no arrival changed.
 - Holding a bus delays the rest of its run by just that much, and nothing before it.
 - A route is charged enough buses to run it, and no fewer would do.
-- A level counts as won exactly when every planned trip is on time and the routes' buses add up to no more than you're given.
+- The timetable being edited earns an award exactly when everyone has a way to be on time in both directions, and the routes' buses add up to no more than you're given. It's a star exactly when the trips also take no more minutes in all than on the level's stored timetable.
+
+The proofs stop at these answers. Putting them into words and onto the screen is only tested.
 
 ## What's only tested
+- The screen. Every word of the title bar, the timetable, the table of residents, the followed trip and the news is compared with a model, after random edits and random keys. The model is given where and when each leg begins and ends, and works out the rest from the timetable. No test reaches the title for beating a record, since no timetable is known to beat one.
+- That nothing is cut off. Every trip of every level is followed at 80 columns and each height from 24 to 45, as are the longest journeys that a search found. Random timetables are tried at random sizes up to 120 by 50, and the dialogs at 80 by 24.
+- Editing and undo, and which timetable an edit is compared with, against a model. The map and each level's best award have just examples.
 - Every level is won by a stored timetable, which the tests also type in from the keyboard. Its total is the best that a search found, and isn't proved to be the least.
-- Arrival times match a separate minute-by-minute model of the town, and shifting the whole timetable past the top of the hour changes no journey's length.
-- Stars, editing and undo, and all that the screen shows, including the rain and the news.
+- Arrival times match a separate minute-by-minute model of the town, and shifting the whole timetable past the top of the hour changes no journey's length. On each leg, a resident takes the first bus that they can.
 
 That a resident's home is joined to their work is checked at run time, as are indexes and arithmetic that the compiler couldn't prove safe.
