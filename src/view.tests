@@ -45,6 +45,12 @@ test "the arrows choose a number, and other keys change it" {
   expect ui.highlighted_text(frame).lines().any(line => line.trim() == "+6")
 }
 
+test "a digit doesn't join one that was typed before Enter, or on an earlier visit" {
+  away_and_back = "{escape}{down}\r\r{escape}{up}\r\r"
+  screen = screen_after(0, "{down}{down}5{each("\r", away_and_back)}10")
+  expect screen.contains("Blue  Market :10 ▸ Quay   :19")
+}
+
 test "a round trip that grows too long shows another bus" {
   before = screen_after(2, "{down}{right}13")
   expect before.contains("60 min") and before.contains("Buses: 2 of 2")
