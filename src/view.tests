@@ -218,6 +218,31 @@ test "whatever is pressed, the screen tells the truth about the timetable" (
 
 type LevelIndex = Size where it < levels.all.size
 
+// The game's keys other than the digits, and some that it has no use for.
+const other_keys: List<Text> = [up, down, right, back_tab, escape, "\x7f"].map(key => Text(key))
+  + "hjkl+=-][ursm?qn \t\rx".char_list().map(char => "{char}")
+
+type OtherKey = Size where it < other_keys.size
+
+test "after any other key, a typed number is an edit of its own" (
+  level: LevelIndex,
+  earlier: Minute,
+  between: List<OtherKey>,
+  minutes: Minute,
+) {
+  var player = Player.on_level(level)
+  _ = player.press("{earlier}{each(other_keys)}")
+  for key in between.first_items(3) { _ = player.press(other_keys[key]) }
+  if player.app.dialog is not none { _ = player.press(escape) }
+
+  before = copy player.app.game.editor()
+  _ = player.press("{minutes}")
+  expect player.app.game.editor().value() == minutes
+  expect player.app.game.editor().previous == before.timetable
+  if minutes != before.value() { _ = player.press("u") }
+  expect player.app.game.editor().timetable == before.timetable
+}
+
 test "being on time with too many buses isn't shown as a win" {
   var player = Player.on_level(3)
   player.change_to(timed(3, [[31, 0, 0], [0, 2, 0], [1, 2, 0], [31, 0, 5]]))
