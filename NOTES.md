@@ -25,6 +25,6 @@
 - If the followed trip has more legs than there are rows for, they go two to a row, with just their times and rain.
 - A trip's minutes run from when the resident is ready until they arrive, and a level's total adds up every trip.
 - The list of levels keeps each one's best award, even if later edits spoil the timetable. Hints don't affect awards.
-- A typed digit takes effect at once. A second makes a two-digit number with it, as one edit, unless that would be 60 or more or the cursor has moved.
+- A typed digit takes effect at once. If the very next key is a digit too, they make a two-digit number, as one edit, unless that would be 60 or more. Any other key, such as Enter, ends the number.
 - The news names only the trip that gained the most and the one that lost the most, and the first in the table if several tie. It puts a loss down to the rain if that grew, or else to a held bus if that did.
 - `q` asks first if you've edited anything. Ctrl-C doesn't.

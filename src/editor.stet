@@ -52,6 +52,9 @@ pub fn Editor.type_digit(edit self, digit: Minute) {
   }
 }
 
+// The next digit begins a new number.
+pub fn Editor.end_number(edit self) { @typing = none }
+
 // Sets the number under the cursor to what another timetable for the same routes has there.
 pub fn Editor.copy_from(edit self, other: Timetable) {
   @set(other[@cursor.service].setting(@cursor.direction, @cursor.stop))
