@@ -164,6 +164,20 @@ test "it says so if the terminal is too small" {
   expect player.press("").text().contains("at least 80 columns by 24 rows")
 }
 
+test "the first briefing doesn't hide that the terminal is too small" {
+  var player = Player { session: ui.Session.new((60, 12)) }
+  expect player.press("").text().contains("at least 80 columns by 24 rows")
+}
+
+test "keys don't edit a timetable that can't be seen" {
+  var player = Player.on_level(0)
+  _ = player.press(first_level_won)
+  player.session.resize((80, 23))
+  _ = player.press("r")
+  player.session.resize((80, 24))
+  expect player.press("").text().contains("★ Everyone makes it")
+}
+
 test "every level fits the smallest terminal" {
   level = each(0..levels.all.size)
   screen = screen_after(level, each("", solution_keys(level), "l59l59j59l59l59"))
