@@ -257,6 +257,40 @@ test "after any other key, a typed number is an edit of its own" (
   expect player.app.game.editor().timetable == before.timetable
 }
 
+// These leave room for the request to make the terminal larger.
+type TooFewColumns = Int where 20 <= it < 80
+type TooFewRows = Int where 4 <= it < 24
+
+test "a terminal that's too small just says so, and the game waits as it was" (
+  level: LevelIndex,
+  small: (TooFewColumns, TooFewRows),
+  large: (Columns, Rows),
+  keys: List<OtherKey>,
+  minutes: Minute,
+) {
+  var player = Player.on_level(level)
+  before = player.press("{solution_keys(level)}{each("", "m", "?", escape)}").text()
+  player.session.resize(each(small, (small.0, large.1), (large.0, small.1)))
+  pressed = keys.first_items(9).map(key => other_keys[key]).filter(key => key != "q")
+  for key in pressed + ["{minutes}"] {
+    expect words_of(player.press(key).text())
+      == "Please make the terminal at least 80 columns by 24 rows."
+  }
+
+  player.session.resize((80, 24))
+  expect player.press("").text() == before
+}
+
+test "q works in a terminal that's too small, and still asks first" {
+  var player = Player.on_level(0)
+  _ = player.press("+{each("", "m")}")
+  player.session.resize((60, 12))
+  expect player.press("q").text().contains("aren't saved")
+  expect player.press("n").text().contains("at least 80 columns") and not player.session.has_quit()
+  _ = player.press("qy")
+  expect player.session.has_quit()
+}
+
 test "being on time with too many buses isn't shown as a win" {
   var player = Player.on_level(3)
   player.change_to(timed(3, [[31, 0, 0], [0, 2, 0], [1, 2, 0], [31, 0, 5]]))
