@@ -28,3 +28,4 @@
 - A typed digit takes effect at once. If the very next key is a digit too, they make a two-digit number, as one edit, unless that would be 60 or more. Any other key, such as Enter, ends the number.
 - The news names only the trip that gained the most and the one that lost the most, and the first in the table if several tie. It puts a loss down to the rain if that grew, or else to a held bus if that did.
 - `q` asks first if you've edited anything. Ctrl-C doesn't.
+- In a terminal that's too small, the game just asks for a larger one, and waits. No key does anything but quit.

@@ -62,12 +62,6 @@ fn stop_cells(run: Run, cursor: Size?) -> List<tui.Run> {
 }
 
 pub fn handle_keys(edit editor: Editor, level: Level) {
-  // Any key but a digit ends a number, even one that's handled elsewhere or not at all.
-  ui.intercept_keys(event => {
-    if event is not :key(:char('0'..='9'), :plain) { editor.end_number() }
-    false
-  })
-
   if ui.is_pressed(:up) or ui.is_pressed(:char('k')) { editor.move(rows: -1) }
   if ui.is_pressed(:down) or ui.is_pressed(:char('j')) { editor.move(rows: 1) }
   if ui.is_pressed(:left) or ui.is_pressed(:char('h')) { editor.move(stops: -1) }

@@ -23,16 +23,31 @@ pub data App { game: Game = Game(), dialog: Dialog? = :briefing }
 // This runs again after every key, so it changes the state only inside a handler. Journeys are
 // planned afresh each time, so they can't be out of date.
 pub fn show(edit app: App) {
+  var fits = false
   ui.with_size((columns, rows) => {
-    if columns < min_columns or rows < min_rows {
-      ui.text("Please make the terminal at least {min_columns} columns by {min_rows} rows.")
-    } else {
+    fits = columns >= min_columns and rows >= min_rows
+    if fits {
       board(app.game, rows)
+    } else {
+      ui.text("Please make the terminal at least {min_columns} columns by {min_rows} rows.")
     }
   })
 
-  handle_keys(edit app)
-  if app.dialog is some(dialog) { app.dialog = dialog_view.show(dialog, edit app.game) }
+  // Any key but a digit ends a number, even one that's handled elsewhere or not at all.
+  ui.intercept_keys(event => {
+    if event is not :key(:char('0'..='9'), :plain) {
+      app.game.change((edit editor, _) => editor.end_number())
+    }
+
+    false
+  })
+
+  // Until the game fits, all that the player can do is quit.
+  if fits { handle_keys(edit app) }
+  if ui.is_pressed(:char('q')) { app.dialog = dialog_view.ask_to_quit(app.game) }
+  if app.dialog is some(dialog) and (fits or dialog is :quitting) {
+    app.dialog = dialog_view.show(dialog, edit app.game)
+  }
 }
 
 // Rows that are left over go to the map, and then to gaps between the parts. The layout depends
@@ -78,7 +93,6 @@ fn handle_keys(edit app: App) {
   if ui.is_pressed(:char('m')) { app.dialog = :briefing }
   if ui.is_pressed(:char('?')) { app.dialog = :help }
   if ui.is_pressed(:escape) { app.dialog = :level_list(game.level_index) }
-  if ui.is_pressed(:char('q')) { app.dialog = dialog_view.ask_to_quit(game) }
   if game.award() is not :nothing and ui.is_pressed(:enter) {
     if game.is_on_last_level() {
       app.dialog = :level_list(game.level_index)

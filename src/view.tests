@@ -45,9 +45,9 @@ test "the arrows choose a number, and other keys change it" {
   expect ui.highlighted_text(frame).lines().any(line => line.trim() == "+6")
 }
 
-test "a digit doesn't join one that was typed before Enter, or on an earlier visit" {
+test "a digit doesn't join one that was typed before another key, or on an earlier visit" {
   away_and_back = "{escape}{down}\r\r{escape}{up}\r\r"
-  screen = screen_after(0, "{down}{down}5{each("\r", away_and_back)}10")
+  screen = screen_after(0, "{down}{down}5{each("\r", back_tab, away_and_back)}10")
   expect screen.contains("Blue  Market :10 ▸ Quay   :19")
 }
 
@@ -242,11 +242,15 @@ test "after any other key, a typed number is an edit of its own" (
   level: LevelIndex,
   earlier: Minute,
   between: List<OtherKey>,
+  is_too_small_between: Bool,
   minutes: Minute,
 ) {
   var player = Player.on_level(level)
-  _ = player.press("{earlier}{each(other_keys)}")
+  _ = player.press("{earlier}")
+  if is_too_small_between { player.session.resize((60, 12)) }
+  _ = player.press(each(other_keys))
   for key in between.first_items(3) { _ = player.press(other_keys[key]) }
+  player.session.resize((80, 24))
   if player.app.dialog is not none { _ = player.press(escape) }
 
   before = copy player.app.game.editor()
