@@ -3,6 +3,9 @@
 ## Open questions about the spec
 - The spec doesn't say what a level's target is. Here it's that every resident gets to work and home again by their own deadlines, with no more buses than the level gives.
 - The spec doesn't ask for saved games, so the program touches no files. Timetables last until you quit, and every level is open from the start.
+- Should a pause end a typed number? Here it doesn't, so `5` and a minute later `10`, with no key between, gives 51 and then 0. A time limit would mend that, but would split a slow typist's numbers.
+- Should people board a held bus while it waits? Here they don't, so holding a bus for 20 minutes can leave someone in the rain beside it for 18. Letting them on would change the rain and the news, but no arrival or award.
+- Should hints cost the star? Here they don't, so `s` on every number earns it.
 
 ## Rules that must always hold
 1. Residents take the earliest-arriving journey there is, and are never left stranded when there's one.
