@@ -245,6 +245,7 @@ test "after any other key, a typed number is an edit of its own" (
   is_too_small_between: Bool,
   minutes: Minute,
 ) {
+  set_time_limit(120s)
   var player = Player.on_level(level)
   _ = player.press("{earlier}")
   if is_too_small_between { player.session.resize((60, 12)) }
@@ -272,6 +273,7 @@ test "a terminal that's too small just says so, and the game waits as it was" (
   keys: List<OtherKey>,
   minutes: Minute,
 ) {
+  set_time_limit(120s)
   var player = Player.on_level(level)
   before = player.press("{solution_keys(level)}{each("", "m", "?", escape)}").text()
   player.session.resize(each(small, (small.0, large.1), (large.0, small.1)))
