@@ -26,6 +26,12 @@ fn Player.press(edit self, keys: Str) -> Frame {
   @session.render((edit provider) => with ui.View = edit provider { show(edit @app) })
 }
 
+// Lets time pass with no key pressed.
+fn Player.pause(edit self, time: Duration) -> Frame {
+  @session.advance(time)
+  @press("")
+}
+
 fn frame_after(level: Size, keys: Str) -> Frame {
   var player = Player.on_level(level)
   player.press(keys)
@@ -49,6 +55,25 @@ test "a digit doesn't join one that was typed before another key, or on an earli
   away_and_back = "{escape}{down}\r\r{escape}{up}\r\r"
   screen = screen_after(0, "{down}{down}5{each("\r", back_tab, away_and_back)}10")
   expect screen.contains("Blue  Market :10 ▸ Quay   :19")
+}
+
+test "a digit typed after a pause is a new number, and a quick one joins the first" {
+  (pause, typed, undone) = each((2s, 3, 2), (1s, 23, 0))
+  var player = Player.on_level(2)
+  _ = player.press("{right}2")
+  _ = player.pause(pause)
+  expect words_of(player.press("3").text()).contains("Red Mill :00 ▸ Market :08 +{typed} ")
+  expect words_of(player.press("u").text()).contains("Red Mill :00 ▸ Market :08 +{undone} ")
+}
+
+test "a number typed after a pause has its own news, which another pause leaves alone" {
+  var player = Player.on_level(0)
+  _ = player.press("{down}{down}5")
+  _ = player.pause(2s)
+  screen = player.press("10").text()
+  expect screen.contains("Blue  Market :10 ▸ Quay   :19")
+  expect screen.contains("\nAda gets to work 55 min sooner.\n")
+  expect player.pause(10s).text() == screen
 }
 
 test "a round trip that grows too long shows another bus" {
