@@ -287,6 +287,47 @@ test "after any other key, a typed number is an edit of its own" (
   expect player.app.game.editor().timetable == before.timetable
 }
 
+// Two of the short ones add up to more than the limit, and the others are at its edge or far past
+// it.
+const pauses = [0s, 800ms, 1499ms, 1500ms, 3s, 24h]
+
+type PauseIndex = Size where it < pauses.size
+type Digit = Int where 0 <= it <= 9
+
+test "however digits are timed, each number is the one that was typed, with its own news and undo" (
+  level: LevelIndex,
+  typed: [(PauseIndex, Digit); 8],
+) {
+  set_time_limit(120s)
+  var player = Player.on_level(level)
+  var screen = player.press(each("", right)).text()
+
+  // What has stood under the cursor, and whether the last of those is still a single digit.
+  var numbers: List<Int> = [0], is_one_digit = false
+  for (pause, digit) in typed {
+    expect player.pause(pauses[pause]).text() == screen
+
+    last = numbers.size - 1
+    joins = is_one_digit and pauses[pause] < 1500ms and numbers[last] < 6
+    if joins { numbers[last] = numbers[last] * 10 + digit } else { numbers.push(digit) }
+    is_one_digit = not joins
+
+    frame = player.press("{digit}")
+    editor = player.app.game.editor()
+    expect editor.value() == numbers[numbers.size - 1]
+    expect editor.previous.map(before => before[0].setting(:out, editor.cursor.stop))
+      == numbers[numbers.size - 2]
+    expect_true_screen(player.app.game, frame)
+    screen = frame.text()
+  }
+
+  numbers.dedup()  // Typing the number that's already there leaves nothing to undo.
+  for number in reverse numbers {
+    expect player.app.game.editor().value() == number
+    _ = player.press("u")
+  }
+}
+
 // These leave room for the request to make the terminal larger.
 type TooFewColumns = Int where 20 <= it < 80
 type TooFewRows = Int where 4 <= it < 24
