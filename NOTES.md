@@ -3,7 +3,6 @@
 ## Open questions about the spec
 - The spec doesn't say what a level's target is. Here it's that every resident gets to work and home again by their own deadlines, with no more buses than the level gives.
 - The spec doesn't ask for saved games, so the program touches no files. Timetables last until you quit, and every level is open from the start.
-- Should a pause end a typed number? Here it doesn't, so `5` and a minute later `10`, with no key between, gives 51 and then 0. A time limit would mend that, but would split a slow typist's numbers.
 - Should people board a held bus while it waits? Here they don't, so holding a bus for 20 minutes can leave someone in the rain beside it for 18. Letting them on would change the rain and the news, but no arrival or award.
 - Should hints cost the star? Here they don't, so `s` on every number earns it.
 
@@ -16,6 +15,7 @@
 6. A level is won only when everyone is on time with no more buses than you're given, and every level can be won.
 7. What the screen says about the residents is true of the timetable that it shows.
 8. Nothing is cut off on a terminal of 80 by 24 or larger.
+9. A number that you type after a pause is the number that you get, and one undo takes it back.
 
 ## Other rules
 - A route runs out and back along the same stops. Each direction has its own departure minute, and a wait of 0 to 59 minutes at each stop between its ends.
@@ -28,7 +28,8 @@
 - If the followed trip has more legs than there are rows for, they go two to a row, with just their times and rain.
 - A trip's minutes run from when the resident is ready until they arrive, and a level's total adds up every trip.
 - The list of levels keeps each one's best award, even if later edits spoil the timetable. Hints don't affect awards.
-- A typed digit takes effect at once. If the very next key is a digit too, they make a two-digit number, as one edit, unless that would be 60 or more. Any other key, such as Enter, ends the number.
+- A typed digit takes effect at once. If the very next key is a digit too, and comes within README.md's limit, they make a two-digit number, as one edit, unless that would be 60 or more. Any other key, such as Enter, ends the number. A pause by itself changes no number and no news.
+- An edit that changes nothing, such as typing the number that's already there, leaves nothing to undo.
 - The news names only the trip that gained the most and the one that lost the most, and the first in the table if several tie. It puts a loss down to the rain if that grew, or else to a held bus if that did.
 - `q` asks first if you've edited anything. Ctrl-C doesn't.
 - In a terminal that's too small, the game just asks for a larger one, and waits. No key does anything but quit.

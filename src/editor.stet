@@ -16,8 +16,12 @@ pub type Editor {
   typing: Typing? = none,
 }
 
-// A digit that a second may follow, and how many versions there were to undo before it was typed.
-type Typing { tens: Minute, past_size: Size }
+// A digit that a second may follow, when it was typed, and how many versions there were to undo
+// before that.
+type Typing { tens: Minute, typed_at: Duration, past_size: Size }
+
+// A pause this long ends a number.
+const typing_pause = 1500ms
 
 pub fn Editor.new(take timetable: Timetable) -> Editor { Editor { timetable } }
 
@@ -40,15 +44,17 @@ pub fn Editor.nudge(edit self, minutes: Int) {
 }
 
 // A digit takes effect at once. A second replaces it with the two together, as one edit, unless
-// that would be 60 or more.
-pub fn Editor.type_digit(edit self, digit: Minute) {
-  if @typing is some(first) and Minute.of(first.tens * 10 + digit) is some(minutes) {
+// it comes after a pause or that would be 60 or more. `now` is how long the game has been running.
+pub fn Editor.type_digit(edit self, digit: Minute, now: Duration) {
+  if @typing is some(first)
+      and now - first.typed_at < typing_pause
+      and Minute.of(first.tens * 10 + digit) is some(minutes) {
     if @past.size > first.past_size { @undo() }
     @set(minutes)
   } else {
     past_size = @past.size
     @set(digit)
-    @typing = Typing { tens: digit, past_size }
+    @typing = Typing { tens: digit, typed_at: now, past_size }
   }
 }
 

@@ -16,7 +16,7 @@ const two_routes: Timetable = [
 
 fn after_digits(digits: [Minute]) -> Editor {
   var editor = Editor(two_routes)
-  for digit in digits { editor.type_digit(digit) }
+  for digit in digits { editor.type_digit(digit, now: 0s) }
   editor
 }
 
@@ -42,8 +42,8 @@ test "two digits make one number, if it's under 60" {
 test "two digits are undone together, even if the first changed nothing" {
   var editor = after_digits([4, 5])
   editor.move(rows: 1)
-  editor.type_digit(4)
-  editor.type_digit(2)
+  editor.type_digit(4, now: 0s)
+  editor.type_digit(2, now: 0s)
   editor.undo()
   expect editor.timetable == after_digits([4, 5]).timetable
   editor.undo()
@@ -63,16 +63,20 @@ test "the cursor keeps to the numbers on a shorter route" {
   expect editor.cursor == Cell { service: 1, direction: :back }
 }
 
-type Step = move(i8, i8) | nudge(i8) | digit(Digit) | undo
+type Step = move(i8, i8) | nudge(i8) | digit(Digit, after: HalfSeconds) | undo
 type Digit = Int where 0 <= it <= 9
+type HalfSeconds = Int where 0 <= it <= 4
 
 test "undo always leads back to the first timetable" (steps: List<Step>) {
-  var editor = Editor(two_routes)
+  var editor = Editor(two_routes), now = 0s
   for step in steps {
     match step {
       :move(rows, stops) => editor.move(rows, stops)
       :nudge(minutes) => editor.nudge(minutes)
-      :digit(digit) => editor.type_digit(digit)
+      :digit(digit, after) => {
+        now += 500ms * after
+        editor.type_digit(digit, now)
+      }
       :undo => editor.undo()
     }
   }
@@ -109,7 +113,7 @@ fn Table.write(edit self, minutes: Minute) {
 test "an edit changes only the number under the cursor, and is compared with what it replaced" (
   steps: List<Step>,
 ) {
-  var editor = Editor(two_routes), model = Table { numbers: numbers_in(two_routes) }
+  var editor = Editor(two_routes), model = Table { numbers: numbers_in(two_routes) }, now = 0s
 
   // A digit that was just typed, and the model from before it.
   var typed: (Digit, Table)? = none
@@ -126,9 +130,10 @@ test "an edit changes only the number under the cursor, and is compared with wha
         sum = model.numbers[model.row][model.column] + minutes
         model.write(if model.column == 0 { sum.floor_mod(60) } else { sum.clamp(0, 59) })
       }
-      :digit(digit) => {
-        editor.type_digit(digit)
-        if first is some((tens, before)) and tens < 6 {
+      :digit(digit, after) => {
+        now += 500ms * after
+        editor.type_digit(digit, now)
+        if first is some((tens, before)) and tens < 6 and after < 3 {
           model = before
           model.write(tens * 10 + digit)
         } else {

@@ -74,6 +74,6 @@ pub fn handle_keys(edit editor: Editor, level: Level) {
   if ui.is_pressed(:char('r')) { editor.change_to(level.first_timetable()) }
   if ui.is_pressed(:char('s')) { editor.copy_from(level.solution) }
   for digit, char in "0123456789".char_list() {
-    if ui.is_pressed(:char(char)) { editor.type_digit(digit) }
+    if ui.is_pressed(:char(char)) { editor.type_digit(digit, now: ui.elapsed()) }
   }
 }

@@ -27,8 +27,13 @@ fn main() {
   terminal = Exec.stream(child, :input) else panic("it has no terminal")
   var screen = tui.Pane.new(80, 24, 0)
   wait_for(terminal, edit screen, "Ada changes at Market")
-  terminal.add("\rjj10".bytes)
-  wait_for(terminal, edit screen, "Ada gets to work 50 min sooner.")
+  terminal.add("\rjj5".bytes)
+  wait_for(terminal, edit screen, "Blue  Market :05")
+
+  // A real pause ends that number, and the next two digits still make one.
+  _ = tasks.sleep(2s)
+  terminal.add("10".bytes)
+  wait_for(terminal, edit screen, "Ada gets to work 55 min sooner.")
   terminal.add("k41".bytes)
   wait_for(terminal, edit screen, "★ Everyone makes it, in a record 38 min!")
 
