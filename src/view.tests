@@ -108,6 +108,41 @@ test "the followed trip shows how narrowly a bus was missed" {
   expect screen.contains("Ada now stands in the rain for 59 min.")
 }
 
+// Level 3's own timetable, but for Red's run out.
+fn following_elsa(departs: Minute, wait: Minute) -> Player {
+  var player = Player.on_level(2)
+  player.change_to(timed(2, [[departs, wait], [50, 0], [15, 2], [45, 4]]))
+  _ = player.press("\t\t")
+  player
+}
+
+test "someone who's changing gets on a bus that's held, and the news says so" {
+  var player = following_elsa(15, 2)
+  screen = player.press("{right}20").text()
+  expect screen.contains("›08:15-08:35  14 late       +18 ")
+  expect screen.contains("\nRed   Market 08:43 ▸ Bridge 08:49  2 to change  18 held aboard\n")
+  expect screen.contains("\nElsa now sits in a held bus for 18 min.\n")
+}
+
+test "the rain lasts until the bus comes, and a miss is counted from when the last one left" {
+  var player = following_elsa(25, 10)
+  screen = player.press("").text()
+  expect screen.contains("\nRed   Market 08:43 ▸ Bridge 08:49  2 to change  ☂8  10 held aboard\n")
+  expect screen.contains("›08:15-08:35  14 late   ☂8 ")
+
+  player = following_elsa(6, 10)
+  expect player.press("")
+    .text()
+    .contains("\nRed   Market 09:24 ▸ Bridge 09:30  2 to change  ☂49 missed by 1  10 held aboard\n")
+}
+
+test "someone who's setting off gets on a held bus too" {
+  screen = screen_after(3, "{down}0{right}2\t\t")
+  expect screen.contains("Hana the cheesemaker: at Market from 07:10")
+  expect screen.contains("\nRed   Market 07:11 ▸ Farm   07:28  1 held aboard\n")
+  expect screen.contains("›07:10-07:30  2 early       -58 ")
+}
+
 test "Tab and Shift-Tab go around the trips" {
   expect screen_after(2, "\t").contains("Dev the fishmonger: at Quay from 16:45")
   expect screen_after(2, "\t\t").contains("›08:15-08:35")
