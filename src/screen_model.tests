@@ -8,6 +8,9 @@ import ./town { Stop }
 // A bus's stay at a stop.
 data Call { stop: Stop, arrives: Int, leaves: Int }
 
+// Says whether some hour's bus spends the minute from `time` standing at this stop.
+fn Call.is_there(self, time: Int) -> Bool { (time - @arrives).floor_mod(60) < @leaves - @arrives }
+
 fn calls(service: Service, is_out: Bool) -> List<Call> {
   timing = if is_out { service.out } else { service.back }
   last = service.route.drives.size
@@ -29,8 +32,16 @@ fn calls(service: Service, is_out: Bool) -> List<Call> {
 fn past_hour(time: Int) -> Text { ":{(time % 60).zero_pad(2)}" }
 fn of_day(time: Int) -> Text { "{(time / 60 % 24).zero_pad(2)}{past_hour(time)}" }
 
-// A leg, and how the minutes before it and during it are spent.
-data Stage { means: Text, changing: Int = 0, rain: Int = 0, held: Int = 0, leg: Leg }
+// A leg, and how the minutes before it and during it are spent. `missed_by` is how long the bus
+// before this one had been gone when the rider was ready.
+data Stage {
+  means: Text,
+  changing: Int = 0,
+  rain: Int = 0,
+  held: Int = 0,
+  missed_by: Int = 0,
+  leg: Leg,
+}
 
 // Finds the bus that makes this leg, and has its rider come to the stop at `at_door`.
 fn ride(timetable: Timetable, leg: Leg, at_door: Int) -> Stage {
@@ -41,15 +52,19 @@ fn ride(timetable: Timetable, leg: Leg, at_door: Int) -> Stage {
       off = run.find_where(call => call.stop == leg.link.to) else continue
       if off < on { continue }
 
-      // The rider takes the first bus that comes.
-      var rain = 0
-      while (at_door + rain) % 60 != run[on].leaves % 60 { rain += 1 }
-      if at_door + rain != leg.leaves or run[off].arrives - run[on].leaves != leg.link.minutes {
-        continue
+      // The rider takes the first bus that leaves, and is out in the rain only while it isn't there.
+      var now = at_door, rain = 0, held = 0
+      while now % 60 != run[on].leaves % 60 {
+        if run[on].is_there(now) { held += 1 } else { rain += 1 }
+        now += 1
       }
 
-      held = run[on + 1..off].sum(call => call.leaves - call.arrives)
-      return Stage { means: service.route.line.title, rain, held, leg }
+      if now != leg.leaves or run[off].arrives - run[on].leaves != leg.link.minutes { continue }
+
+      var missed_by = 1
+      while (at_door - missed_by) % 60 != run[on].leaves % 60 { missed_by += 1 }
+      held += run[on + 1..off].sum(call => call.leaves - call.arrives)
+      return Stage { means: service.route.line.title, rain, held, missed_by, leg }
     }
   }
 
@@ -153,7 +168,7 @@ fn leg_row(stage: Stage) -> Text {
   var row = leg_cells(stage)
   if stage.changing > 0 { row.add(" {stage.changing} to change") }
   if stage.rain > 0 { row.add(" ☂{stage.rain}") }
-  if stage.rain > 30 { row.add(" missed by {60 - stage.rain}") }
+  if stage.rain > 30 { row.add(" missed by {stage.missed_by}") }
   if stage.held > 0 { row.add(" {stage.held} held aboard") }
   row
 }
