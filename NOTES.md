@@ -3,7 +3,6 @@
 ## Open questions about the spec
 - The spec doesn't say what a level's target is. Here it's that every resident gets to work and home again by their own deadlines, with no more buses than the level gives.
 - The spec doesn't ask for saved games, so the program touches no files. Timetables last until you quit, and every level is open from the start.
-- Should people board a held bus while it waits? Here they don't, so holding a bus for 20 minutes can leave someone in the rain beside it for 18. Letting them on would change the rain and the news, but no arrival or award.
 - Should hints cost the star? Here they don't, so `s` on every number earns it.
 
 ## Rules that must always hold
@@ -16,6 +15,7 @@
 7. What the screen says about the residents is true of the timetable that it shows.
 8. Nothing is cut off on a terminal of 80 by 24 or larger.
 9. A number that you type after a pause is the number that you get, and one undo takes it back.
+10. Nobody stands in the rain while their bus is held at their stop, and every minute of a trip is counted just once.
 
 ## Other rules
 - A route runs out and back along the same stops. Each direction has its own departure minute, and a wait of 0 to 59 minutes at each stop between its ends.
@@ -24,7 +24,9 @@
 - Each stop has its own time to change buses. It applies only from one bus to another: not when setting off, staying aboard, arriving or using a footpath, which has its own time.
 - A bus can be caught in the minute that it leaves, and arriving in the minute that you're due is on time.
 - Of journeys that arrive together, a resident takes one with the fewest legs.
-- Time in the rain is time standing at a stop, including the first. Walking and sitting in a held bus don't count, but nobody boards until their bus leaves, so a hold at the stop where they get on does.
+- A resident boards as soon as they're ready, after the full time for any change, and the bus that they'll take is at the stop. At the first stop of its run, a bus is there only in the minute that it leaves. Boarding early changes no journey, arrival, count of buses or award, and a leg shows the time that its bus leaves.
+- Time in the rain is time standing at a stop before the bus comes, including at a trip's first stop. Minutes on the bus before it leaves count as held aboard, along with the waits later in that ride.
+- After more than 30 minutes in the rain at one stop, "missed by" says how long before the resident was ready the previous bus left.
 - If the followed trip has more legs than there are rows for, they go two to a row, with just their times and rain.
 - A trip's minutes run from when the resident is ready until they arrive, and a level's total adds up every trip.
 - The list of levels keeps each one's best award, even if later edits spoil the timetable. Hints don't affect awards.

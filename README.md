@@ -23,8 +23,9 @@ A trip reads like `08:00-08:25  53 late  ☂59  +59`: when they set off and when
 ## What's proved
 These hold for every level and timetable, for calls that return.
 - Each resident's trip to work and home can really be made on the timetable's buses and the level's footpaths, with the whole time for each change and walk, at any minute of the hour. No other way arrives sooner, and none arrives as soon with fewer legs. The planner finds a journey if there is any.
-- Every ride in a trip has its own route's line and times, out or back, and counts as held just the waits between getting on and getting off.
-- A trip's minutes in the rain are all those that aren't spent aboard, on a footpath or changing from one bus to another. The time before each leg is divided in the same way.
+- Every ride in a trip has its own route's line and times, out or back, including when its bus comes to the stop.
+- A resident who's ready for a bus is in the rain until it comes, and aboard from then on. A ride counts as held just those minutes aboard before it leaves, and the waits at the stops that it passes.
+- A trip's minutes in the rain are all those that aren't spent aboard, on a footpath or changing from one bus to another. Each minute is counted just once: as rain, as held aboard, or as changing, driving or walking.
 - Given the timetables before and after an edit, the news picks a trip that gained the most and one that lost the most, among all the residents. It picks none only if no arrival changed.
 - Holding a bus delays the rest of its run by just that much, and nothing before it.
 - A route is charged enough buses to run it, and no fewer would do.

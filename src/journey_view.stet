@@ -59,10 +59,12 @@ fn remarks(trip: Trip, at: Size) -> List<Run> {
   }
 
   // After a long wait, it's more useful to know how close the bus before was.
-  if gap.in_rain > hour / 2 { cells.push(span(" missed by {hour - gap.in_rain}", bad)) }
-  if trip.journey.legs[at].link.bus is some(bus) and bus.held > 0 {
-    cells.push(span("  {bus.held} held aboard", muted))
+  if gap.in_rain > hour / 2 {
+    cells.push(span(" missed by {hour - gap.in_rain - gap.aboard}", bad))
   }
+
+  held = trip.minutes_held_on(at)
+  if held > 0 { cells.push(span("  {held} held aboard", muted)) }
 
   cells
 }

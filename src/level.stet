@@ -53,30 +53,58 @@ pub fn Trip.arrives(self) -> Time { @journey.end.time }
 pub fn Trip.minutes(self) -> Int { @arrives() - @window.ready }
 pub fn Trip.is_on_time(self) -> Bool { @arrives() <= @window.due }
 
-// The time before a leg: walking from the last bus, and then standing at the stop.
-pub data Gap { changing: Int, in_rain: Int }
+// The time before a leg: walking from the last bus, standing at the stop until the next one comes,
+// and then sitting on it until it leaves.
+pub data Gap { changing: Int, in_rain: Int, aboard: Int }
 
 pub fn Trip.gap_before(self, leg: Size) -> Gap {
-  // The two parts fill the time until the leg, and only going from bus to bus is a change.
+  // The three parts fill the time until the leg, and only going from bus to bus is a change.
   claim result.changing == minutes_changing(@journey.legs, leg)
-  claim time_after(start_of(self), @journey.legs[..leg]) + result.changing + result.in_rain
+  claim result.aboard == minutes_boarded(start_of(self), @journey.legs, leg)
+  claim ready_for(start_of(self), @journey.legs, leg) + result.in_rain + result.aboard
     == @journey.legs[leg].leaves
 
-  // Nobody is shown leaving before they're ready.
-  claim if connects(start_of(self), @journey.legs) { result.in_rain >= 0 }
+  // Nobody is shown boarding or leaving before they're ready.
+  claim if connects(start_of(self), @journey.legs) { result.in_rain >= 0 and result.aboard >= 0 }
+
+  // Nobody stands in the rain beside their bus, or sits on one that hasn't come.
+  claim every minute in ready_for(start_of(self), @journey.legs, leg)..@journey.legs[leg].leaves {
+    is_in_rain = minute < ready_for(start_of(self), @journey.legs, leg) + result.in_rain
+    is_in_rain == (minute < bus_comes(@journey.legs[leg]))
+  }
 
   legs = @journey.legs
   from = if leg == 0 { Position { stop: @from, time: @window.ready } } else { legs[leg - 1].end() }
   ready = if legs[leg].link.bus is none { from.time } else { from.can_board() }
-  Gap { changing: ready - from.time, in_rain: legs[leg].leaves - ready }
+  waiting = legs[leg].leaves - ready
+  aboard = min(waiting, legs[leg].link.bus?.stands else 0)
+  Gap { changing: ready - from.time, in_rain: waiting - aboard, aboard }
 }
 
 pub fn Trip.minutes_in_rain(self) -> Int {
   // It's every minute of the trip that isn't spent aboard, on a footpath or changing buses.
   claim result
-    == time_after(start_of(self), @journey.legs) - @window.ready - minutes_busy(@journey.legs)
+    == time_after(start_of(self), @journey.legs)
+      - @window.ready
+      - minutes_busy(start_of(self), @journey.legs)
 
   List.filled_by(@journey.legs.size, leg => @gap_before(leg).in_rain).sum()
+}
+
+// The minutes on a leg's bus while it stands at a stop: before it leaves, and then on the way.
+pub fn Trip.minutes_held_on(self, leg: Size) -> Int {
+  claim result
+    == minutes_boarded(start_of(self), @journey.legs, leg) + held_on_the_way(@journey.legs[leg])
+
+  @gap_before(leg).aboard + (@journey.legs[leg].link.bus?.held else 0)
+}
+
+pub fn Trip.minutes_held(self) -> Int {
+  // Each minute of the trip is counted once: as held, as rain, or as changing, driving or walking.
+  claim result + @minutes_in_rain() + minutes_on_the_move(@journey.legs)
+    == time_after(start_of(self), @journey.legs) - @window.ready
+
+  List.filled_by(@journey.legs.size, leg => @minutes_held_on(leg)).sum()
 }
 
 fn plan_trip(links: [Link], from: Stop, to: Stop, window: Window) -> Trip {

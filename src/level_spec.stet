@@ -70,6 +70,33 @@ spec fn minutes_changing(legs: [Leg], at: Int) -> Int {
   if is_change { legs[at - 1].link.to.change_minutes } else { 0 }
 }
 
-spec fn minutes_busy(legs: [Leg]) -> Int {
-  range_list(0, legs.size).sum(at => minutes_changing(legs, at) + legs[at].link.minutes)
+// When the traveler is ready for this leg, after the full time for any change.
+spec fn ready_for(start: Position, legs: [Leg], at: Int) -> Int {
+  if 0 <= at <= legs.size { time_after(start, legs[..at]) + minutes_changing(legs, at) } else { 0 }
+}
+
+// When a leg's bus reaches the stop. A walk has no bus to shelter in before it begins.
+spec fn bus_comes(leg: Leg) -> Int {
+  if leg.link.bus is some(bus) { leg.leaves - bus.stands } else { leg.leaves }
+}
+
+// The time on this leg's bus before it leaves, from when both it and the traveler are there.
+spec fn minutes_boarded(start: Position, legs: [Leg], at: Int) -> Int {
+  if not 0 <= at < legs.size { return 0 }
+  legs[at].leaves - max(ready_for(start, legs, at), bus_comes(legs[at]))
+}
+
+spec fn held_on_the_way(leg: Leg) -> Int {
+  if leg.link.bus is some(bus) { bus.held } else { 0 }
+}
+
+spec fn minutes_busy(start: Position, legs: [Leg]) -> Int {
+  range_list(0, legs.size).sum(
+    at => minutes_changing(legs, at) + minutes_boarded(start, legs, at) + legs[at].link.minutes
+  )
+}
+
+spec fn minutes_on_the_move(legs: [Leg]) -> Int {
+  range_list(0, legs.size)
+    .sum(at => minutes_changing(legs, at) + legs[at].link.minutes - held_on_the_way(legs[at]))
 }

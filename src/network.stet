@@ -1,5 +1,5 @@
 // Turns a timetable and the town's footpaths into the links that the planner searches.
-import ./clock { minute_of }
+import ./clock { Minute, minute_of }
 import ./planner { Bus, Link }
 import ./timetable { Run, Service, Timetable }
 import ./town { Footpath }
@@ -39,12 +39,13 @@ fn rides(run: Run) -> List<Link> {
       invariant every earlier in 0..on { has_rides(all, run, earlier, run.stops.size) }
       invariant has_rides(all, run, on, off)
 
+      stands: Minute = if on == 0 { 0 } else { run.timing.waits[on - 1] }
       held = run.timing.waits[on..off - 1].sum()
       all.push(Link {
         from: run.stops[on],
         to: run.stops[off],
         minutes: run.arrives(off) - run.leaves(on),
-        bus: Bus { line: run.line, leaves: minute_of(run.leaves(on)), held },
+        bus: Bus { line: run.line, leaves: minute_of(run.leaves(on)), stands, held },
       })
     }
   }
@@ -70,9 +71,11 @@ spec fn is_walk(link: Link, path: Footpath) -> Bool {
 }
 
 // Says whether `link` is the ride between these two of a run's stops. Whatever part of it isn't
-// driving is spent held at a stop.
+// driving is spent held at a stop. The bus stands at `on` from when it comes in, and at the start
+// of its run it comes only as it leaves.
 spec fn is_ride(link: Link, run: Run, on: Int, off: Int) -> Bool {
   if not 0 <= on < off < run.stops.size { return false }
+  comes = run.timing.departs + run.drives[..on].sum() + run.timing.waits[..max(on - 1, 0)].sum()
   leaves = run.timing.departs + run.drives[..on].sum() + run.timing.waits[..on].sum()
   arrives = run.timing.departs + run.drives[..off].sum() + run.timing.waits[..off - 1].sum()
   link.from == run.stops[on]
@@ -81,6 +84,7 @@ spec fn is_ride(link: Link, run: Run, on: Int, off: Int) -> Bool {
     and link.bus is some(bus)
     and bus.line == run.line
     and bus.leaves == leaves.floor_mod(60)
+    and bus.stands == leaves - comes
     and bus.held == link.minutes - run.drives[on..off].sum()
 }
 

@@ -87,14 +87,12 @@ fn complaint(change: Change) -> Text {
   Change { name, place, before, after } = change
   if after.minutes_in_rain() > before.minutes_in_rain() {
     "{name} now stands in the rain for {after.minutes_in_rain()} min."
-  } else if minutes_held(after) > minutes_held(before) {
-    "{name} now sits in a held bus for {minutes_held(after)} min."
+  } else if after.minutes_held() > before.minutes_held() {
+    "{name} now sits in a held bus for {after.minutes_held()} min."
   } else {
     "{name} gets {place} {change.delay()} min later."
   }
 }
-
-fn minutes_held(trip: Trip) -> Int { trip.journey.legs.sum(leg => leg.link.bus?.held else 0) }
 
 spec fn delay_of(reported: Change?) -> Int {
   change = reported else return 0

@@ -20,8 +20,8 @@ test "a hold helps one resident, and delays another who's aboard" {
 test "the last resident of a large town is news too" {
   level = levels.all[6]
   var later = level.solution
-  later[2].back.waits[1] += 1  // She waits a minute at Mill, and now another at Bridge.
-  expect describe(level, level.solution, later) == "Yara now stands in the rain for 2 min."
+  later[2].back.waits[1] += 1  // Green is already at Bridge when she has changed.
+  expect describe(level, level.solution, later) == "Yara now sits in a held bus for 1 min."
 }
 
 test "time in a held bus adds up over a trip's rides" {

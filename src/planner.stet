@@ -4,8 +4,9 @@ part planner_spec
 import ./clock { Minute, Time, next_time }
 import ./town { Line, Stop, TravelMinutes }
 
-// `held` is how much of the ride is spent waiting at stops on the way.
-pub data Bus { line: Line, leaves: Minute, held: Int = 0 }
+// `stands` is how long the bus is at the ride's first stop before it leaves, and `held` is how much
+// of the ride is spent waiting at stops on the way.
+pub data Bus { line: Line, leaves: Minute, stands: Minute = 0, held: Int = 0 }
 
 // A way to get between two stops without changing: an hourly ride, or a walk if there's no bus.
 pub data Link { from: Stop, to: Stop, minutes: TravelMinutes, bus: Bus? = none }

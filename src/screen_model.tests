@@ -52,7 +52,8 @@ fn ride(timetable: Timetable, leg: Leg, at_door: Int) -> Stage {
       off = run.find_where(call => call.stop == leg.link.to) else continue
       if off < on { continue }
 
-      // The rider takes the first bus that leaves, and is out in the rain only while it isn't there.
+      // The rider takes the first bus that leaves, and is out in the rain only while it isn't
+      // there.
       var now = at_door, rain = 0, held = 0
       while now % 60 != run[on].leaves % 60 {
         if run[on].is_there(now) { held += 1 } else { rain += 1 }

@@ -557,14 +557,14 @@ test "legs that don't have a row each go two to a row" {
   screen = player.press("\t".repeat(6)).text()
   expect screen.lines()[18..21] == [
     "Blue  Mill   06:46 ▸ Market 06:54  ☂56  Red   Market 07:00 ▸ Church 07:08  ☂4",
-    "Gold  Church 07:17 ▸ School 07:24  ☂7   Green School 07:30 ▸ Ferry  07:48  ☂4",
+    "Gold  Church 07:17 ▸ School 07:24       Green School 07:30 ▸ Ferry  07:48  ☂4",
     "Walk  Ferry  07:48 ▸ Quay   07:53       Red   Quay   07:53 ▸ Depot  08:04",
   ]
 }
 
 test "the widest row of a journey fits" {
   var player = Player.on_level(3)
-  player.change_to(timed(3, [[16, 9, 0], [53, 0, 0], [44, 59, 59], [35, 17, 44]]))
+  player.change_to(timed(3, [[16, 9, 0], [53, 0, 0], [38, 5, 59], [35, 17, 44]]))
   frame = player.press("")
   expect_true_screen(player.app.game, frame)
   expect frame.text().lines().any(line => line.ends_with("held aboard") and line.char_count() == 80)
