@@ -36,6 +36,7 @@ The proofs stop at these answers. Putting them into words and onto the screen is
 ## What's only tested
 - The screen. Every word of the title bar, the timetable, the table of residents, the followed trip and the news is compared with a model, after random edits and random keys. The model is given where and when each leg begins and ends, and works out the rest from the timetable. No test reaches the title for beating a record, since no timetable is known to beat one.
 - That nothing is cut off. Every trip of every level is followed at 80 columns and each height from 24 to 45, as are the longest journeys that a search found. Random timetables are tried at random sizes up to 120 by 50, and the dialogs at 80 by 24. The widest row fills all 80 columns, so a new level could overflow it, with a change onto a ride that's held at two stops.
+- What each key in the table above does, and that it changes nothing else.
 - Editing and undo, and which timetable an edit is compared with, against a model. `r`, `s`, the map and each level's best award have just examples.
 - That a number typed after a pause or any other key is an edit of its own, and that the game waits unchanged while the terminal is too small, with random keys and pauses.
 - Every level is won by a stored timetable, which the tests also type in from the keyboard. Its total is the best that a search found, and isn't proved to be the least.

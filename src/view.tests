@@ -9,6 +9,7 @@ import ./timetable { Direction, Timetable }
 const up = "\x1b[A"
 const down = "\x1b[B"
 const back_tab = "\x1b[Z"
+const left = "\x1b[D"
 const right = "\x1b[C"
 const escape = "\x1b"
 const first_level_won = "{down}{down}10{up}41"
@@ -49,6 +50,108 @@ test "the arrows choose a number, and other keys change it" {
   frame = frame_after(2, "{down}45{right}]++-")
   expect frame.text().contains("Bridge :45 ▸ Market :51 +6 :57 ▸ Mill   :05")
   expect ui.highlighted_text(frame).lines().any(line => line.trim() == "+6")
+}
+
+test "Left goes back to the departure, and [ takes 5 from it" {
+  expect screen_after(2, "{right}{left}[").contains("Red   Mill   :55 ▸ Market :03 +0 :03")
+}
+
+// All that a key can change. `row` and `column` are the cursor's place in the table.
+data State {
+  level: Int,
+  timetable: Timetable,
+  row: Int,
+  column: Int,
+  followed: Int,
+  dialog: Dialog?,
+  has_quit: Bool,
+}
+
+fn Player.state(self) -> State {
+  game = @app.game
+  cursor = game.editor().cursor
+  State {
+    level: game.level_index,
+    timetable: game.editor().timetable,
+    row: cursor.service * 2 + Int(cursor.direction),
+    column: cursor.stop,
+    followed: game.attempts[game.level_index].followed,
+    dialog: @app.dialog,
+    has_quit: @session.has_quit(),
+  }
+}
+
+fn State.with_number(self, minutes: Minute) -> State {
+  var state = self
+  state.timetable[@row / 2].set(Direction.all[@row % 2], @column, minutes)
+  state
+}
+
+test "each key in README.md does what it says there, and nothing else" {
+  // On level 7, Blue's run back is :08 +0 +2 in the winning timetable. Here one of those is 31, and
+  // then 20.
+  column = each(0..3)
+  var player = Player.on_level(6)
+  player.change_to(levels.all[6].solution)
+  player.app.game.follow_next(5)
+  player.app.game.change((edit editor, _) => {
+    editor.move(rows: 3, stops: column)
+    editor.set(31)
+    editor.set(20)
+  })
+
+  start = player.state()
+  effects: List<(List<Text>, State)> = [
+    ([up, "k"], State { ..start, row: 2 }),
+    ([down, "j"], State { ..start, row: 4 }),
+    ([left, "h"], State { ..start, column: [0, 0, 1][column] }),
+    ([right, "l"], State { ..start, column: [1, 2, 2][column] }),
+    (["+", "="], start.with_number(21)),
+    (["-"], start.with_number(19)),
+    (["]"], start.with_number(25)),
+    (["["], start.with_number(15)),
+    (["\t"], State { ..start, followed: 6 }),
+    ([back_tab], State { ..start, followed: 4 }),
+    (["u"], start.with_number(31)),
+    (["r"], State { ..start, timetable: levels.all[6].first_timetable() }),
+    (["s"], start.with_number([8, 0, 2][column])),
+    (["\r"], start),
+    (["m"], State { ..start, dialog: :briefing }),
+    (["?"], State { ..start, dialog: :help }),
+    ([escape], State { ..start, dialog: :level_list(6) }),
+    (["q"], State { ..start, dialog: :quitting }),
+  ]
+  digits: List<(List<Text>, State)> =
+    List.filled_by(10, digit => (["{digit}"], start.with_number(digit)))
+  (keys, expected) = each(effects + digits)
+  _ = player.press(each(keys))
+  expect player.state() == expected
+}
+
+test "after a win, Enter opens the next level, or the list after the last" {
+  level = each(0..levels.all.size)
+  var player = Player.on_level(level)
+  player.change_to(levels.all[level].solution)
+  _ = player.press("\r")
+  expect (player.state().level, player.state().dialog)
+    == if level == 7 { (7, some(Dialog.level_list(7))) } else { (level + 1, some(Dialog.briefing)) }
+}
+
+test "Enter, Esc and q do their jobs in every dialog" {
+  var player = Player.on_level(2)
+  _ = player.press("+")
+  start = player.state()
+  dialogs: List<(Text, Dialog?)> = [("m", none), ("?", none), (escape, :briefing), ("q", :quitting)]
+  (opener, after_enter) = each(dialogs)
+  (key, dialog) = each<(Str, Dialog?)>(("\r", after_enter), (escape, none), ("q", :quitting))
+  _ = player.press("{opener}{key}")
+  expect player.state() == State { ..start, dialog }
+}
+
+test "q quits at once if nothing has been edited" {
+  var player = Player.on_level(0)
+  _ = player.press("{each("", "m", "?", escape)}q")
+  expect player.session.has_quit()
 }
 
 test "a digit doesn't join one that was typed before another key, or on an earlier visit" {
@@ -293,8 +396,9 @@ test "whatever is pressed, the screen tells the truth about the timetable" (
 type LevelIndex = Size where it < levels.all.size
 
 // The game's keys other than the digits, and some that it has no use for.
-const other_keys: List<Text> = [up, down, right, back_tab, escape, "\x7f"].map(key => Text(key))
-  + "hjkl+=-][ursm?qn \t\rx".char_list().map(char => "{char}")
+const other_keys: List<Text> = [up, down, left, right, back_tab, escape, "\x7f"].map(
+  key => Text(key)
+) + "hjkl+=-][ursm?qn \t\rx".char_list().map(char => "{char}")
 
 type OtherKey = Size where it < other_keys.size
 
