@@ -34,7 +34,7 @@ These hold for every level and timetable, for calls that return.
 The proofs stop at these answers. Putting them into words and onto the screen is only tested.
 
 ## What's only tested
-- The screen. Every word of the title bar, the timetable, the table of residents, the followed trip and the news is compared with a model, after random edits and random keys. The model is given where and when each leg begins and ends, and works out the rest from the timetable. No test reaches the title for beating a record, since no timetable is known to beat one.
+- The screen. Every word of the title bar, the timetable, the table of residents, the followed trip and the news is compared with a model, after random edits and random keys. The model is given where and when each leg begins and ends, and works out the rest from the timetable. The title for beating a record is tried on a level with a slower stored timetable, since no timetable is known to beat a real one.
 - That nothing is cut off. Every trip of every level is followed at 80 columns and each height from 24 to 45, as are the longest journeys that a search found. Random timetables are tried at random sizes up to 120 by 50, and the dialogs at 80 by 24. The widest row fills all 80 columns, so a new level could overflow it, with a change onto a ride that's held at two stops.
 - What each key in the table above does, and that it changes nothing else.
 - Editing and undo, and which timetable an edit is compared with, against a model. `r`, `s`, the map and each level's best award have just examples.

@@ -5,11 +5,12 @@ import ./dialog_view { Dialog }
 import ./fleet
 import ./game { Game }
 import ./journey_view
-import ./level { Award }
+import ./level { Award, Level }
 import ./map_view
 import ./news
 import ./residents_view
 import ./styles { span }
+import ./timetable { Timetable }
 import ./timetable_view
 
 const min_columns = 80
@@ -130,15 +131,13 @@ fn title_bar(game: Game) {
   ui.row(padding: (1, 0), style: title_style(game.award()), () => {
     ui.label("{game.level_index + 1}. {game.level().title}")
     ui.spacer()
-    ui.label(standing(game))
+    ui.label(standing(game.level(), game.editor().timetable))
   })
 }
 
-fn standing(game: Game) -> Text {
-  level = game.level()
-  timetable = game.editor().timetable
+fn standing(level: Level, timetable: Timetable) -> Text {
   minutes = level.total_minutes(timetable)
-  match game.award() {
+  match level.award(timetable) {
     :nothing => {
       trips = level.trips(timetable)
       on_time = trips.sum(day => day.count(trip => trip.is_on_time()))
