@@ -1,9 +1,7 @@
 # Notes
 
 ## Open questions about the spec
-- The spec doesn't say what a level's target is. Here it's that every resident gets to work and home again by their own deadlines, with no more buses than the level gives.
-- The spec doesn't ask for saved games, so the program touches no files. Timetables last until you quit, and every level is open from the start.
-- Should hints cost the star? Here they don't, so `s` on every number earns it.
+None.
 
 ## Rules that must always hold
 1. Residents take the earliest-arriving journey there is, and are never left stranded when there's one.
@@ -18,6 +16,8 @@
 10. Nobody stands in the rain while their bus is held at their stop, and every minute of a trip is counted just once.
 
 ## Other rules
+- A level's target is that every resident gets to work and home again by their own deadlines, with no more buses than the level gives.
+- Nothing is saved, and the program touches no files. Timetables last until you quit, and every level is open from the start.
 - A route runs out and back along the same stops. Each direction has its own departure minute, and a wait of 0 to 59 minutes at each stop between its ends.
 - A bus keeps to one route, and needs 3 minutes to turn around at each end. A round trip includes any time spent standing at the far end for the run back, and needs a bus for each hour or part of an hour.
 - You may edit your way over the number of buses. Journeys are still planned, but the level isn't won.
@@ -29,7 +29,7 @@
 - After more than 30 minutes in the rain at one stop, "missed by" says how long before the resident was ready the previous bus left.
 - If the followed trip has more legs than there are rows for, they go two to a row, with just their times and rain.
 - A trip's minutes run from when the resident is ready until they arrive, and a level's total adds up every trip.
-- The list of levels keeps each one's best award, even if later edits spoil the timetable. Hints don't affect awards.
+- The list of levels keeps each one's best award, even if later edits spoil the timetable. Hints don't affect awards, so `s` on every number earns the star.
 - A typed digit takes effect at once. If the very next key is a digit too, and comes within README.md's limit, they make a two-digit number, as one edit, unless that would be 60 or more. Any other key, such as Enter, ends the number. A pause by itself changes no number and no news.
 - An edit that changes nothing, such as typing the number that's already there, leaves nothing to undo.
 - The news names only the trip that gained the most and the one that lost the most, and the first in the table if several tie. It puts a loss down to the rain if that grew, or else to a held bus if that did.
