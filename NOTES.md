@@ -14,10 +14,12 @@ None.
 8. Nothing is cut off on a terminal of 80 by 24 or larger.
 9. A number that you type after a pause is the number that you get, and one undo takes it back.
 10. Nobody stands in the rain while their bus is held at their stop, and every minute of a trip is counted just once.
+11. However the game ends, it next opens with a whole state that you really had. Unless it said "Not saved", only your last second can be missing.
+12. A level's best never gets worse by anything that you do in the game, and its mark and minutes are always those of the timetable that `b` brings back.
 
 ## Other rules
 - A level's target is that every resident gets to work and home again by their own deadlines, with no more buses than the level gives.
-- Nothing is saved, and the program touches no files. Timetables last until you quit, and every level is open from the start.
+- Every level is open from the start.
 - A route runs out and back along the same stops. Each direction has its own departure minute, and a wait of 0 to 59 minutes at each stop between its ends.
 - A bus keeps to one route, and needs 3 minutes to turn around at each end. A round trip includes any time spent standing at the far end for the run back, and needs a bus for each hour or part of an hour.
 - You may edit your way over the number of buses. Journeys are still planned, but the level isn't won.
@@ -29,9 +31,16 @@ None.
 - After more than 30 minutes in the rain at one stop, "missed by" says how long before the resident was ready the previous bus left.
 - If the followed trip has more legs than there are rows for, they go two to a row, with just their times and rain.
 - A trip's minutes run from when the resident is ready until they arrive, and a level's total adds up every trip.
-- The list of levels keeps each one's best award, even if later edits spoil the timetable. Hints don't affect awards, so `s` on every number earns the star.
+- A level's best is the winning timetable with the fewest minutes in all that has been on its screen, even after just the first digit of a number. Of two that tie, the earlier stays, and `r` and `u` leave it alone. `b` puts it back as one edit, and does nothing on a level that was never won. Hints don't affect awards, so `s` on every number earns the star.
 - A typed digit takes effect at once. If the very next key is a digit too, and comes within README.md's limit, they make a two-digit number, as one edit, unless that would be 60 or more. Any other key, such as Enter, ends the number. A pause by itself changes no number and no news.
 - An edit that changes nothing, such as typing the number that's already there, leaves nothing to undo.
 - The news names only the trip that gained the most and the one that lost the most, and the first in the table if several tie. It puts a loss down to the rain if that grew, or else to a held bus if that did.
-- `q` asks first if you've edited anything. Ctrl-C doesn't.
-- In a terminal that's too small, the game just asks for a larger one, and waits. No key does anything but quit.
+- `q` tries to save, and asks first only if that fails or takes more than 5 seconds. With `--no-save`, it asks if you've edited anything. Ctrl-C never asks.
+- In a terminal that's too small, the game just asks for a larger one, says "Not saved" if that's so, and waits. No key does anything but quit.
+- The save holds each level's timetable and best, and which level is open, but not undo, the news, the cursor or the followed trip. The game starts at that level's briefing, or at level 1's if the save is missing or empty.
+- Each change is saved within a second, and before the game ends or is suspended. Saving doesn't hold up the keys, and a game that's left alone writes nothing.
+- Marks and minutes are worked out afresh from the saved best. If a later version changes a level, a best that no longer wins is dropped, and so is a timetable that no longer fits. A saved timetable that now wins counts toward the best.
+- Levels are saved by their number. A timetable fits if it has as many routes as its level, each with as many stops.
+- The game refuses to start, with exit code 1, if the save can't be read or made, isn't whole and valid, or is in use by a running game, even through a symbolic link. It leaves the file as it was. It makes the folders for the usual save, but not for `--save`.
+- If a write fails, play goes on, and the title bar says "Not saved" until one succeeds. It says so too while a slow disk keeps a change waiting for most of a second. The game tries again at each change, on `q` and as it ends, and says on standard error if that last try fails.
+- The game touches no files but its save, a lock beside it, and a temporary file while it writes.
