@@ -72,7 +72,13 @@ fn level_list(selected: Size, edit game: Game) -> Dialog? {
   chosen = ui.list("levels", count, selected, height: :fixed(count), at => {
     level = levels.all[at]
     size = "{level.solution.size} routes, {level.residents.size.with_noun("resident")}"
-    ui.label(" {mark(game.attempts[at].best)} {at + 1}. {level.title.pad_end(24)}{size}")
+    (award, minutes) = match game.attempts[at].best {
+      some(best) => (level.award(best), "{level.total_minutes(best)} min")
+      none => (Award.nothing, "")
+    }
+
+    about = "{at + 1}. {level.title.pad_end(24)}{size.pad_end(24)}"
+    ui.label(" {mark(award)} {about}{minutes.pad_start(7)}")
   })
 
   if not ui.is_pressed(:enter, help: "play") { return :level_list(chosen) }

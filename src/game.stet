@@ -1,10 +1,21 @@
-// A sitting of the game: the player's timetable for each level, and the best that each has earned.
+// A sitting of the game: the player's timetable for each level, and the best that has won each.
 import ./editor { Editor }
 import ./level { Award, Level }
 import ./levels
+import ./timetable { Timetable }
 
 // `followed` counts through the trips, of which each resident has two.
-pub data Attempt { editor: Editor, best: Award = :nothing, followed: Size = 0 }
+pub data Attempt { editor: Editor, best: Timetable? = none, followed: Size = 0 }
+
+// Returns a level's best, once this timetable has been on its screen too.
+fn best_after(level: Level, best: Timetable?, timetable: Timetable) -> Timetable? {
+  if not level.is_won_by(timetable) { return best }
+  if best is some(earlier) and level.total_minutes(earlier) <= level.total_minutes(timetable) {
+    return best
+  }
+
+  timetable
+}
 
 pub type Game { pub readonly attempts: List<Attempt>, pub readonly level_index: Size = 0 }
 
@@ -23,12 +34,11 @@ pub fn Game.award(self) -> Award {
   @level().award(@editor().timetable)
 }
 
-// Every edit goes through here, so that an award is kept even if the next edit spoils it.
+// Every edit goes through here, so that a win is kept even if the next edit spoils it.
 pub fn Game.change(edit self, change: fn(edit Editor, Level)) {
   change(edit @attempts[@level_index].editor, levels.all[@level_index])
-  award = @award()
   edit attempt = @attempts[@level_index]
-  if Int(award) > Int(attempt.best) { attempt.best = award }
+  attempt.best = best_after(levels.all[@level_index], attempt.best, attempt.editor.timetable)
 }
 
 // The resident whose trip is shown in full, and which of their two trips it is.
@@ -51,7 +61,7 @@ pub fn Game.open_level(edit self, index: Size) {
   @level_index = index
 }
 
-test "a level keeps its timetable and its best award" {
+test "a level keeps its timetable and its best" {
   var game = Game()
   game.change((edit editor, _) => {
     editor.move(rows: 1)
@@ -64,5 +74,5 @@ test "a level keeps its timetable and its best award" {
   game.open_level(1)
   game.open_level(0)
   expect game.editor().value() == 9 and game.award() == :nothing
-  expect game.attempts[0].best == :star and game.attempts[1].best == :nothing
+  expect game.attempts[0].best == levels.all[0].solution and game.attempts[1].best is none
 }

@@ -289,6 +289,29 @@ test "the list of levels keeps the best award, whichever came first" {
   expect screen_after(0, "{first_level_won}{escape}").contains("  2. Top of the Hour")
 }
 
+// The words on each level's row of the list, which has to be open.
+fn listed(frame: Frame) -> List<Text> {
+  frame.text()
+    .lines()
+    .filter(line => line.contains(" routes, "))
+    .map(line => words_of(line.split_text("│").list()[1]))
+}
+
+test "the list of levels has the minutes of each best, and none for a level that wasn't won" {
+  (keys, row) = each(
+    ("", "1. The 8 O'Clock 2 routes, 1 resident"),
+    ("{down}{down}10{up}43+", "✓ 1. The 8 O'Clock 2 routes, 1 resident 40 min"),
+    (
+      "{first_level_won}{each("", "+", "u", "r")}",
+      "★ 1. The 8 O'Clock 2 routes, 1 resident 38 min",
+    ),
+  )
+  rows = listed(frame_after(0, "{keys}{escape}"))
+  expect rows[0] == row and not rows[1..].any(other => other.contains("min"))
+  expect listed(frame_after(7, "{solution_keys(7)}{escape}"))[7]
+    == "★ 8. Everyone 4 routes, 6 residents 362 min"
+}
+
 test "? shows how to play" {
   expect screen_after(0, "?").contains("Buses repeat every hour")
 }
@@ -322,7 +345,9 @@ test "the whole game can be won from the keyboard" {
   }
 
   expect player.press("").text().contains("★ 8. Everyone")
-  expect player.app.game.attempts.all(attempt => attempt.best == :star)
+  expect player.app.game.attempts.map(attempt => attempt.best)
+    == levels.all.map(level => some(level.solution))
+  expect listed(player.press("")).count(row => row.starts_with("★ ")) == 8
 }
 
 test "the map is on the screen if there's room, and otherwise a key away" {
@@ -518,7 +543,7 @@ test "being on time with too many buses isn't shown as a win" {
   var player = Player.on_level(3)
   player.change_to(timed(3, [[31, 0, 0], [0, 2, 0], [1, 2, 0], [31, 0, 5]]))
   expect player.press("\r").text().contains("On time: 8 of 8   TOO MANY BUSES: 3 of 2")
-  expect player.app.game.level_index == 3 and player.app.game.attempts[3].best == :nothing
+  expect player.app.game.level_index == 3 and player.app.game.attempts[3].best is none
 }
 
 test "the title bar is highlighted all the way across" {
