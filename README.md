@@ -12,6 +12,7 @@ It needs a terminal of at least 80 by 24. To win the first level, press Enter, D
 | `+` `-`, `]` `[`, digits | change it by 1 or by 5, or type it |
 | Tab, Shift-Tab | follow another resident's trip, leg by leg |
 | `u`, `r` | undo, or start the level again |
+| `b` | bring back your best timetable for this level |
 | `s` | copy this number from a winning timetable |
 | Enter | go on to the next level, after a win |
 | `m`, `?`, Esc, `q` | map, help, levels, quit |

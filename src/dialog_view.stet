@@ -92,6 +92,7 @@ const keys = [
   ("Tab, Shift-Tab", "follow another trip, leg by leg"),
   ("m", "see the map and the briefing"),
   ("u, r", "undo, or start the level again"),
+  ("b", "bring back your best timetable for this level"),
   ("s", "copy this number from a winning timetable"),
   ("Esc", "choose a level"),
 ]

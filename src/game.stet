@@ -41,6 +41,12 @@ pub fn Game.change(edit self, change: fn(edit Editor, Level)) {
   attempt.best = best_after(levels.all[@level_index], attempt.best, attempt.editor.timetable)
 }
 
+// Puts the open level's best back as one edit, if the level has been won.
+pub fn Game.bring_back_best(edit self) {
+  best = @attempts[@level_index].best else return
+  @change((edit editor, _) => editor.change_to(best))
+}
+
 // The resident whose trip is shown in full, and which of their two trips it is.
 pub fn Game.followed(self) -> (Size, Size) {
   trip = @attempts[@level_index].followed

@@ -89,6 +89,7 @@ fn board(game: Game, rows: Size) {
 fn handle_keys(edit app: App) {
   edit game = app.game
   game.change((edit editor, level) => timetable_view.handle_keys(edit editor, level))
+  if ui.is_pressed(:char('b')) { game.bring_back_best() }
   if ui.is_pressed(:tab) { game.follow_next(1) }
   if ui.is_pressed(:tab, mods: :shift) { game.follow_next(-1) }
   if ui.is_pressed(:char('m')) { app.dialog = :briefing }

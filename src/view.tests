@@ -114,6 +114,7 @@ test "each key in README.md does what it says there, and nothing else" {
     ([back_tab], State { ..start, followed: 4 }),
     (["u"], start.with_number(31)),
     (["r"], State { ..start, timetable: levels.all[6].first_timetable() }),
+    (["b"], State { ..start, timetable: levels.all[6].solution }),
     (["s"], start.with_number([8, 0, 2][column])),
     (["\r"], start),
     (["m"], State { ..start, dialog: :briefing }),
@@ -314,6 +315,7 @@ test "the list of levels has the minutes of each best, and none for a level that
 
 test "? shows how to play" {
   expect screen_after(0, "?").contains("Buses repeat every hour")
+  expect words_of(screen_after(0, "?")).contains(" b bring back your best timetable")
 }
 
 test "quitting asks first, if there's anything to lose" {
@@ -394,6 +396,68 @@ test "r starts the level again, and can be undone" {
   expect screen_after(0, "{first_level_won}ru").contains("★ Everyone makes it")
 }
 
+test "b brings the best back, as one edit with its own news and undo" {
+  var player = Player.on_level(0)
+  _ = player.press("{first_level_won}r")
+  screen = player.press("b").text()
+  expect player.state().timetable == timed(0, [[0], [41], [10], [30]])
+  expect screen.contains("★ Everyone makes it, in a record 38 min!")
+  expect screen.contains("\nAda gets to work 50 min sooner.\n")
+  _ = player.press("u")
+  expect player.state().timetable == levels.all[0].first_timetable()
+  expect listed(player.press(escape))[0] == "★ 1. The 8 O'Clock 2 routes, 1 resident 38 min"
+}
+
+test "of two wins that tie, b brings back the earlier" {
+  var player = Player.on_level(0)
+  expect player.press("{down}{down}12{up}41").text().contains("40 min in all")
+  expect player.press("43").text().contains("42 min in all")
+  expect player.press("{down}10").text().contains("40 min in all")
+  _ = player.press("b")
+  expect player.state().timetable == timed(0, [[0], [41], [12], [30]])
+}
+
+test "b does nothing on a level that was never won" {
+  var player = Player.on_level(0)
+  _ = player.press(first_level_won)
+  player.app.game.open_level(7)
+  before = player.press(each("", "+")).text()
+  expect player.press("b").text() == before
+}
+
+// These keep a timetable near its level's solution, so that it often wins, loses and ties.
+const keys_near_a_win: List<Text> = [up, down, right, "+", "+", "-", "u", "r", "s", "b", "1", "4"]
+
+type KeyNearAWin = Size where it < keys_near_a_win.size
+type EarlyLevel = Size where it < 3
+
+test "whatever is pressed, b and the list give the first of the quickest wins on the screen" (
+  level: EarlyLevel,
+  keys: [KeyNearAWin; 30],
+) {
+  set_time_limit(120s)
+  var player = Player.on_level(level), start = levels.all[level].solution
+  for edit service in start { service.back.departs += 1 }
+  player.change_to(start)
+
+  // The mark and minutes in the title bar at each win, and the timetable that it was about.
+  var wins = List<(Text, Int, Timetable)>()
+  for key in [Text()] + keys.map(key => keys_near_a_win[key]) {
+    screen = player.press(key).text()
+    title = screen.lines()[0].words().list()
+    at = title.find_where(word => word == "✓" or word == "★") else continue
+    minutes = title[at..].filter_map(word => word.to_int())[0]
+    wins.push((title[at], minutes, player.state().timetable))
+  }
+
+  fewest = wins.map(win => win.1).min() else panic("it begins with a win")
+  (mark, _, best) = wins.filter(win => win.1 == fewest)[0]
+  row = listed(player.press(escape))[level]
+  expect row.starts_with(mark) and row.ends_with(" {fewest} min")
+  _ = player.press("{escape}b")
+  expect player.state().timetable == best
+}
+
 test "whatever is pressed, the screen tells the truth about the timetable" (
   level: LevelIndex,
   choices: List<u8>,
@@ -435,7 +499,7 @@ type LevelIndex = Size where it < levels.all.size
 // The game's keys other than the digits, and some that it has no use for.
 const other_keys: List<Text> = [up, down, left, right, back_tab, escape, "\x7f"].map(
   key => Text(key)
-) + "hjkl+=-][ursm?qn \t\rx".char_list().map(char => "{char}")
+) + "hjkl+=-][urbsm?qn \t\rx".char_list().map(char => "{char}")
 
 type OtherKey = Size where it < other_keys.size
 
