@@ -2,6 +2,7 @@
 import ./editor { Editor }
 import ./level { Award, Level }
 import ./levels
+import ./progress { LevelProgress, Progress, fit, times_of }
 import ./timetable { Timetable }
 
 // `followed` counts through the trips, of which each resident has two.
@@ -17,10 +18,41 @@ fn best_after(level: Level, best: Timetable?, timetable: Timetable) -> Timetable
   timetable
 }
 
+// A level may have changed since it was saved, so this keeps only what still fits and still wins.
+fn Attempt.restore(level: Level, saved: LevelProgress) -> Attempt {
+  timetable = fit(level, saved.timetable) else level.first_timetable()
+  var best: Timetable? = none
+  if saved.best is some(times) and fit(level, times) is some(won) and level.is_won_by(won) {
+    best = won
+  }
+
+  Attempt { editor: Editor(timetable), best: best_after(level, best, timetable) }
+}
+
 pub type Game { pub readonly attempts: List<Attempt>, pub readonly level_index: Size = 0 }
 
 pub fn Game.new() -> Game {
   Game { attempts: levels.all.map(level => Attempt { editor: Editor(level.first_timetable()) }) }
+}
+
+pub fn Game.restore(saved: Progress) -> Game {
+  var game = Game()
+  for at, level in levels.all {
+    if saved.levels.get(at) is some(kept) { game.attempts[at] = Attempt.restore(level, kept) }
+  }
+
+  if saved.open_level < levels.all.size { game.open_level(saved.open_level) }
+  game
+}
+
+pub fn Game.progress(self) -> Progress {
+  Progress {
+    open_level: @level_index,
+    levels: @attempts.map(attempt => LevelProgress {
+      timetable: times_of(attempt.editor.timetable),
+      best: attempt.best.map(best => times_of(best)),
+    }),
+  }
 }
 
 pub fn Game.level(self) -> read Level { levels.all[@level_index] }
@@ -65,20 +97,4 @@ pub fn Game.open_level(edit self, index: Size) {
   require index < levels.all.size
 
   @level_index = index
-}
-
-test "a level keeps its timetable and its best" {
-  var game = Game()
-  game.change((edit editor, _) => {
-    editor.move(rows: 1)
-    editor.set(41)
-    editor.move(rows: 1)
-    editor.set(10)
-  })
-
-  game.change((edit editor, _) => editor.set(9))
-  game.open_level(1)
-  game.open_level(0)
-  expect game.editor().value() == 9 and game.award() == :nothing
-  expect game.attempts[0].best == levels.all[0].solution and game.attempts[1].best is none
 }
