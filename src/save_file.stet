@@ -20,7 +20,7 @@ pub Refusal is Shown {
       :no_home => "the save can't be made, since HOME isn't set"
       :unreadable(path, reason) => "the save {path} can't be read: {reason}"
       :cannot_make(path, reason) => "the save {path} can't be made: {reason}"
-      :damaged(path) => "{path} isn't a whole and valid save"
+      :damaged(path) => "the file {path} isn't a whole and valid save"
       :in_use(path) => "the save {path} is in use by another game"
     }
   }

@@ -1,6 +1,7 @@
 // What the screen shows, and what each key does.
 import extra/term_ui as ui
 import extra/tui { Style }
+import ./autosave { Autosave }
 import ./dialog_view { Dialog }
 import ./fleet
 import ./game { Game }
@@ -49,6 +50,8 @@ pub fn show(edit app: App) {
   if app.dialog is some(dialog) and (fits or dialog is :quitting) {
     app.dialog = dialog_view.show(dialog, edit app.game)
   }
+
+  Autosave.offer(app.game.progress())
 }
 
 // Rows that are left over go to the map, and then to gaps between the parts. The layout depends

@@ -1,10 +1,13 @@
 // A Session runs the view with no terminal.
 import random
 import extra/tui { Frame }
+import ./autosave { Outbox }
 import ./clock { Minute }
 import ./levels
 import ./screen_model { expected_rows, words_of }
 import ./timetable { Direction }
+
+with Autosave = Outbox(none)  // as with --no-save. saving.tests has games that are saved.
 
 const up = "\x1b[A"
 const down = "\x1b[B"

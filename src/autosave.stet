@@ -1,0 +1,84 @@
+// Saves the game from a task of its own, so that no key has to wait for the disk.
+import tasks
+import ./progress { Progress }
+import ./save_file { SaveFile }
+
+// How long quitting waits for the disk.
+const patience = 5s
+
+const changed = tasks.Notify.new()
+
+pub type Status = off | saved | saving | not_saved
+
+pub shared port Autosave = Outbox
+
+// What the game has handed over to be written. Changes that come during a write go together in the
+// next one.
+pub port type Outbox {
+  // This is none in a game that isn't being saved.
+  latest: Progress?,
+  is_waiting: Bool = false,
+  is_writing: Bool = false,
+  has_failed: Bool = false,
+}
+
+// `start` is what the game opened with, which needn't be written.
+pub fn Outbox.new(take start: Progress?) -> Outbox { Outbox { latest: start } }
+
+// Has this written, unless it's no change.
+pub fn Outbox.offer(edit self, progress: Progress) {
+  if @latest is none or @latest == progress { return }
+  @latest = progress
+  @ask_for_write()
+}
+
+pub fn Outbox.status(self) -> Status {
+  if @latest is none { return :off }
+  if @has_failed { return :not_saved }
+  if @is_busy() { :saving } else { :saved }
+}
+
+pub fn Outbox.is_busy(self) -> Bool { @is_waiting or @is_writing }
+
+fn Outbox.ask_for_write(edit self) {
+  @is_waiting = true
+  changed.wake_all()
+}
+
+internal fn Outbox.retry(edit self) {
+  if @has_failed { @ask_for_write() }
+}
+
+internal fn Outbox.begin_write(edit self) -> Progress? {
+  if not @is_waiting { return none }
+  (@is_waiting, @is_writing) = (false, true)
+  @latest
+}
+
+internal fn Outbox.end_write(edit self, has_failed: Bool) {
+  (@is_writing, @has_failed) = (false, has_failed)
+  changed.wake_all()
+}
+
+// Tries again if the last write failed, waits for the disk, and says whether everything is saved.
+pub fn catch_up() -> Bool {
+  Autosave.retry()
+  _ = changed.wait_until(patience, () => not Autosave.is_busy())
+  Autosave.status() is :saved
+}
+
+// Writes each change while `play` runs, and then whatever is still waiting.
+pub fn while_saving<R: Owned>(file: SaveFile, play: fn() -> R) -> R {
+  tasks.cancel_when(
+    () => {
+      result = play()
+      _ = changed.wait_until(() => not Autosave.is_busy())
+      result
+    },
+    () => while changed.wait_for_item(() => Autosave.begin_write()) is :ok(progress) {
+      var has_failed = false
+      file.write(progress) catch _ { has_failed = true }
+      Autosave.end_write(has_failed)
+    },
+  )
+}

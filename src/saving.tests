@@ -1,0 +1,199 @@
+// These tests run the real main from one sitting to the next, on a simulated machine.
+import extra/tui
+import server/scenarios {
+  CommandResult, HostProcess, becomes_true, consistently, main_host, power_loss, read_file,
+  run_command, set_disk_fault, start_command, wait, write_file,
+}
+import ./main
+import ./screen_model { words_of }
+
+with scenarios
+
+const up = "\x1b[A"
+const down = "\x1b[B"
+const escape = "\x1b"
+const ctrl_c = "\x03"
+const usual_save = "/home/ada/.local/state/connection/save.json"
+
+fn at_home(scene: fn()) {
+  scenarios.run(main.main, autostart: false, settings: ["HOME=/home/ada"], scene)
+}
+
+fn screen(game: HostProcess) -> Text {
+  var pane = tui.Pane.new(80, 24, 0)
+  _ = pane.push(game.terminal_output().bytes)
+  pane.frame(0).text().lines().map(line => words_of(line)).join("\n")
+}
+
+// Types the keys, and gives the screen a second to show the text.
+fn press(game: HostProcess, keys: Str, expected: Str) {
+  game.type_text(keys)
+  _ = becomes_true(1s, () => screen(game).contains(expected))
+  expect screen(game).contains(expected)
+}
+
+// Starts a game, which has to open at this level's briefing.
+fn start_at(level: Int, options: Str = "") -> HostProcess {
+  game = start_command(options, has_terminal: true)
+  press(game, "", "╭ {level}. ")
+  game
+}
+
+fn expect_shown(game: HostProcess, texts: [Str]) {
+  for text in texts { expect screen(game).contains(text) }
+}
+
+// Wins level 1 in 40 minutes, and quits.
+fn win_first_level() {
+  game = start_at(1)
+  game.type_text("\r{down}{down}10{up}43qy")
+  expect game.wait_for_exit(1s) == 0
+}
+
+test "a win is there at the next sitting, without its news or undo" {
+  at_home(() => {
+    win_first_level()
+    expect read_file(usual_save) is not none
+    game = start_at(1)
+    press(game, "\r", "Blue Market :10 ▸ Quay :19")
+    expect_shown(game, ["Market :43 ▸ Mill :51", "✓ Everyone makes it! 40 min in all, ★ at 38"])
+    before = screen(game)
+    expect not before.contains("sooner")
+    game.type_text("u")
+    expect consistently(1s, () => screen(game) == before)
+    press(game, escape, "✓ 1. The 8 O'Clock 2 routes, 1 resident 40 min")
+    expect screen(game).lines().count(row => row.contains(" routes, ") and row.contains(" min │"))
+      == 1
+  })
+}
+
+test "a best outlasts r, and then a kill or a power cut" {
+  at_home(() => {
+    win_first_level()
+    killed = start_at(1)
+    killed.type_text("\r{down}41r")
+    wait(each(1s, 2s))
+    if each(true, false) { killed.signal(:kill) } else { power_loss() }
+
+    game = start_at(1)
+    press(game, "\r", "Blue Market :00 ▸")
+    expect_shown(game, ["Market :30 ▸ Mill", "On time: 0 of 2"])
+    press(game, escape, "★ 1. The 8 O'Clock 2 routes, 1 resident 38 min")
+    press(game, escape, "Blue Market :00 ▸")
+    press(game, "b", "★ Everyone makes it, in a record 38 min!")
+    expect_shown(game, [
+      "Blue Market :10 ▸",
+      "Market :41 ▸ Mill",
+      "Ada gets to work 50 min sooner.",
+    ])
+    press(game, "u", "Blue Market :00 ▸")
+    expect_shown(game, ["Market :30 ▸ Mill"])
+    press(game, escape, "★ 1. The 8 O'Clock")
+  })
+}
+
+type End = ctrl_c | sigterm | hangup | end_of_input
+
+test "the open level and the last edit are kept, however the game is ended" {
+  at_home(() => {
+    game = start_at(1)
+    press(game, "\r{escape}", "8. Everyone 4 routes")
+    press(game, "\x1b[F\r\r", "Red Church :00 ▸")
+    before = screen(game)
+    game.type_text("b")
+    expect consistently(1s, () => screen(game) == before)
+
+    // On a slow disk, the game ends during the write.
+    if each(false, true) { set_disk_fault(:slow(200ms)) }
+    end = each(End.all)
+    if end is :ctrl_c { game.type_text("53{ctrl_c}") } else { press(game, "53", "Church :53") }
+    match end {
+      :ctrl_c => {}
+      :sigterm => game.signal(:term)
+      :hangup => game.signal(:hup)
+      :end_of_input => game.close_input()
+    }
+
+    expect game.wait_for_exit(2s) == [130, 143, 129, 130][Int(end)]
+    set_disk_fault(:ok)
+    press(start_at(8), "\r", "Red Church :53 ▸")
+  })
+}
+
+fn expect_refusal(options: Str, reason: Str) {
+  result = run_command(options)
+  expect result == CommandResult {
+    exit_code: 1,
+    stderr: "connection: {reason}. To play without saving, use --no-save.\n",
+  }
+}
+
+test "a file that isn't a whole save stops the game from starting, and is left as it was" {
+  at_home(() => {
+    win_first_level()
+    whole = read_file(usual_save) else panic("it was saved")
+    contents = each("hello", whole[..whole.size / 2])
+    write_file("other", contents)
+    expect_refusal("--save other", "the file other isn't a whole and valid save")
+    expect read_file("other") == contents
+  })
+}
+
+test "the game says if its save can't be read or made" {
+  at_home(() => {
+    write_file("folder/file", "")
+    expect_refusal("--save folder", "the save folder can't be read: it's a folder")
+    expect_refusal("--save no/game", "the save no/game can't be made: no such file or folder")
+  })
+}
+
+fn changes_to_disk() -> Int { main_host().edit_disk(disk => disk.changes_tried) }
+
+test "--no-save reads and writes nothing, and q asks first" {
+  at_home(() => {
+    if each(false, true) { win_first_level() }
+    before = changes_to_disk()
+    game = start_at(1, "--no-save")
+    press(game, "\r", "Blue Market :00 ▸")
+    press(game, "+q", "Your timetables and stars aren't saved.")
+    game.type_text("y")
+    expect game.wait_for_exit(1s) == 0 and changes_to_disk() == before
+  })
+}
+
+test "--save with --no-save is a usage error" {
+  at_home(() => {
+    result = run_command("--save game --no-save")
+    expect result.exit_code == 2 and result.stderr.contains("can't be used together")
+  })
+}
+
+test "a save has one game at a time, and other games play beside it" {
+  at_home(() => {
+    first = start_at(1)
+    press(first, "\r5", "Red Mill :05")
+    expect_refusal(
+      each("", "--save {usual_save}"),
+      "the save {usual_save} is in use by another game",
+    )
+    games = [first, start_at(1, "--save other"), start_at(1, "--no-save")]
+    for at, game in games { game.type_text("\r1{at}{ctrl_c}") }
+    for game in games { expect game.wait_for_exit(1s) == 130 }
+    press(start_at(1), "\r", "Red Mill :10")
+    press(start_at(1, "--save other"), "\r", "Red Mill :11")
+  })
+}
+
+test "a game that's left alone, or only looked at, writes nothing" {
+  at_home(() => {
+    win_first_level()
+    game = start_at(1)
+    if each(false, true) { press(game, "\r+", "Red Mill :01") }
+    wait(1s)
+    before = changes_to_disk()
+    game.type_text("m\r{down}\t?")
+    wait(1m)
+    game.type_text(ctrl_c)
+    expect game.wait_for_exit(1s) == 130 and changes_to_disk() == before
+  })
+}
