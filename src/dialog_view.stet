@@ -1,5 +1,6 @@
 // The boxes that open over the game: a level's briefing, the list of levels, help and quitting.
 import extra/term_ui as ui
+import ./autosave { Autosave }
 import ./fleet
 import ./game { Game }
 import ./level { Award }
@@ -21,7 +22,8 @@ pub fn show(dialog: Dialog, edit game: Game) -> Dialog? {
         :level_list(selected) => next = level_list(selected, edit game)
         :help => help()
         :quitting => {
-          ui.text("Your timetables and stars aren't saved.")
+          lost = if Autosave.status() is :off { "timetables and stars" } else { "latest changes" }
+          ui.text("Your {lost} aren't saved.")
           if ui.is_pressed(:char('y'), help: "quit") { ui.quit() }
           if ui.is_pressed(:char('n'), help: "keep playing") { next = none }
         }
@@ -39,7 +41,13 @@ pub fn show(dialog: Dialog, edit game: Game) -> Dialog? {
 
 // Quits at once if there's nothing to lose.
 pub fn ask_to_quit(game: Game) -> Dialog? {
-  if game.attempts.any(attempt => attempt.editor.previous is not none) { return :quitting }
+  would_lose_work = if Autosave.status() is :off {
+    game.attempts.any(attempt => attempt.editor.previous is not none)
+  } else {
+    not autosave.catch_up()
+  }
+
+  if would_lose_work { return :quitting }
   ui.quit()
   none
 }

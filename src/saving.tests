@@ -43,10 +43,10 @@ fn expect_shown(game: HostProcess, texts: [Str]) {
   for text in texts { expect screen(game).contains(text) }
 }
 
-// Wins level 1 in 40 minutes, and quits.
+// Wins level 1 in 40 minutes, and quits at once without being asked.
 fn win_first_level() {
   game = start_at(1)
-  game.type_text("\r{down}{down}10{up}43qy")
+  game.type_text("\r{down}{down}10{up}43q")
   expect game.wait_for_exit(1s) == 0
 }
 
@@ -195,5 +195,28 @@ test "a game that's left alone, or only looked at, writes nothing" {
     wait(1m)
     game.type_text(ctrl_c)
     expect game.wait_for_exit(1s) == 130 and changes_to_disk() == before
+  })
+}
+
+test "q waits for a slow disk, and doesn't ask, even from a dialog" {
+  at_home(() => {
+    game = start_at(1)
+    set_disk_fault(:slow(1s))
+    game.type_text("\r53{each("", "m", "?")}q")
+    expect game.wait_for_exit(10s) == 0
+    set_disk_fault(:ok)
+    press(start_at(1), "\r", "Red Mill :53")
+  })
+}
+
+test "q tries a failed save again, and asks only if that fails too" {
+  at_home(() => {
+    game = start_at(1)
+    set_disk_fault(:full)
+    press(game, "\r53q", "Your latest changes aren't saved.")
+    set_disk_fault(:ok)
+    game.type_text(each("nq", "q", "y"))
+    expect game.wait_for_exit(1s) == 0
+    press(start_at(1), "\r", "Red Mill :53")
   })
 }
