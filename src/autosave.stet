@@ -1,4 +1,5 @@
 // Saves the game from a task of its own, so that no key has to wait for the disk.
+import io
 import tasks
 import ./progress { Progress }
 import ./save_file { SaveFile }
@@ -19,7 +20,8 @@ pub port type Outbox {
   latest: Progress?,
   is_waiting: Bool = false,
   is_writing: Bool = false,
-  has_failed: Bool = false,
+  // Why the last write failed.
+  failure: io.Error? = none,
 }
 
 // `start` is what the game opened with, which needn't be written.
@@ -34,9 +36,11 @@ pub fn Outbox.offer(edit self, progress: Progress) {
 
 pub fn Outbox.status(self) -> Status {
   if @latest is none { return :off }
-  if @has_failed { return :not_saved }
+  if @failure is not none { return :not_saved }
   if @is_busy() { :saving } else { :saved }
 }
+
+pub fn Outbox.last_failure(self) -> io.Error? { @failure }
 
 pub fn Outbox.is_busy(self) -> Bool { @is_waiting or @is_writing }
 
@@ -46,7 +50,7 @@ fn Outbox.ask_for_write(edit self) {
 }
 
 internal fn Outbox.retry(edit self) {
-  if @has_failed { @ask_for_write() }
+  if @failure is not none { @ask_for_write() }
 }
 
 internal fn Outbox.begin_write(edit self) -> Progress? {
@@ -55,8 +59,8 @@ internal fn Outbox.begin_write(edit self) -> Progress? {
   @latest
 }
 
-internal fn Outbox.end_write(edit self, has_failed: Bool) {
-  (@is_writing, @has_failed) = (false, has_failed)
+internal fn Outbox.end_write(edit self, take failure: io.Error?) {
+  (@is_writing, @failure) = (false, failure)
   changed.wake_all()
 }
 
@@ -76,9 +80,9 @@ pub fn while_saving<R: Owned>(file: SaveFile, play: fn() -> R) -> R {
       result
     },
     () => while changed.wait_for_item(() => Autosave.begin_write()) is :ok(progress) {
-      var has_failed = false
-      file.write(progress) catch _ { has_failed = true }
-      Autosave.end_write(has_failed)
+      var failure: io.Error? = none
+      file.write(progress) catch e { failure = e }
+      Autosave.end_write(failure)
     },
   )
 }

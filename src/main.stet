@@ -60,5 +60,9 @@ fn main() -> u8 {
   }
 
   game = if saved is some(progress) { Game.restore(progress) } else { Game() }
-  with Autosave = Outbox(game.progress()) { autosave.while_saving(file, () => play(game)) }
+  with Autosave = Outbox(game.progress()) {
+    exit_code = autosave.while_saving(file, () => play(game))
+    if Autosave.last_failure() is some(e) { Log.line("connection: Not saved: {e}") }
+    exit_code
+  }
 }

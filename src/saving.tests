@@ -220,3 +220,52 @@ test "q tries a failed save again, and asks only if that fails too" {
     press(start_at(1), "\r", "Red Mill :53")
   })
 }
+
+// Earns level 1's star on a disk that has just filled, and asks to quit.
+fn earn_unsaved_star() -> HostProcess {
+  win_first_level()
+  game = start_at(1)
+  press(game, "\r", "✓ Everyone makes it!")
+  set_disk_fault(:full)
+  press(game, "{down}41", "Not saved ★ Everyone makes it, in a record 38 min!")
+  press(game, "q", "Quit?")
+  game
+}
+
+test "on a full disk the game says Not saved, and the last good save stays" {
+  at_home(() => {
+    game = earn_unsaved_star()
+    game.type_text("y")
+    expect game.wait_for_exit(1s) == 0
+    expect game.terminal_output().contains("connection: Not saved: ")
+    set_disk_fault(:ok)
+    next = start_at(1)
+    press(next, "\r", "Market :43 ▸ Mill")
+    press(next, escape, "✓ 1. The 8 O'Clock")
+  })
+}
+
+test "once there's room, the next change is saved with all that wasn't" {
+  at_home(() => {
+    game = earn_unsaved_star()
+    press(game, "n", "Market :41 ▸ Mill")
+    set_disk_fault(:ok)
+    before = changes_to_disk()
+    expect consistently(3s, () => screen(game).contains("Not saved"))
+    expect changes_to_disk() == before
+    press(game, "+", "O'Clock ✓ Everyone makes it! 39 min")
+    game.signal(:kill)
+    next = start_at(1)
+    press(next, "\r", "Market :42 ▸ Mill")
+    press(next, escape, "★ 1. The 8 O'Clock 2 routes, 1 resident 38 min")
+  })
+}
+
+test "saving between two digits doesn't end the number" {
+  at_home(() => {
+    game = start_at(1)
+    press(game, "\r5", "Red Mill :05")
+    wait(1s)
+    press(game, "3", "Red Mill :53")
+  })
+}

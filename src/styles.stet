@@ -7,6 +7,7 @@ pub const muted = Style { dim: true }
 pub const strong = Style { bold: true }
 pub const good = Style { color: :green }
 pub const bad = Style { color: :red, bold: true }
+pub const alarm = Style { bold: true, color: :numbered(231), background: :numbered(160) }
 pub const followed = Style { color: :magenta, bold: true }
 pub const editable = Style { bold: true, underline: true }
 pub const selected = Style { bold: true, reverse: true }

@@ -32,6 +32,7 @@ pub fn show(edit app: App) {
       board(app.game, rows)
     } else {
       ui.text("Please make the terminal at least {min_columns} columns by {min_rows} rows.")
+      save_notice()
     }
   })
 
@@ -52,6 +53,13 @@ pub fn show(edit app: App) {
   }
 
   Autosave.offer(app.game.progress())
+
+  // Keep looking until the write is over, to show how it goes.
+  if Autosave.is_busy() { _ = ui.every("saving", 100ms) }
+}
+
+fn save_notice() {
+  if Autosave.status() is :not_saved { ui.label(" Not saved ", style: styles.alarm) }
 }
 
 // Rows that are left over go to the map, and then to gaps between the parts. The layout depends
@@ -131,9 +139,11 @@ table title_style(award: Award) -> Style {
   :star    => Style { bold: true, color: :numbered(16), background: :numbered(220) }
 }
 
+// No dialog covers this row, and it has room to spare for the notice.
 fn title_bar(game: Game) {
   ui.row(padding: (1, 0), style: title_style(game.award()), () => {
-    ui.label("{game.level_index + 1}. {game.level().title}")
+    ui.label("{game.level_index + 1}. {game.level().title} ")
+    save_notice()
     ui.spacer()
     ui.label(standing(game.level(), game.editor().timetable))
   })

@@ -1,4 +1,5 @@
 // A Session runs the view with no terminal.
+import io
 import random
 import extra/tui { Frame }
 import ./autosave { Outbox }
@@ -781,4 +782,32 @@ test "the widest row of a journey fits" {
 test "every dialog fits the smallest terminal" {
   screen = screen_after(each(0..levels.all.size), each("m", "?", escape, "+q"))
   expect not screen.contains("…") and screen.contains("╰")
+}
+
+fn fail_a_write() { Autosave.end_write(io.error("game", :full)) }
+
+test "Not saved shows on every screen, and hides nothing"
+    with Autosave = Outbox(Game().progress()) {
+  level = each(0..levels.all.size)
+  var player = Player.on_level(level)
+  edits = each("", solution_keys(level), "{solution_keys(level)}-", "l59l59j59l59l59")
+  before = player.press("{edits}{each("", "m", "?", escape)}").text().lines().map(row => Text(row))
+  fail_a_write()
+  after = player.press("").text().lines().map(row => Text(row))
+  expect after[0].contains(" Not saved ") and not before[0].contains("Not saved")
+  expect words_of(after[0].replace("Not saved", "")) == words_of(before[0])
+  expect after[1..] == before[1..]
+}
+
+test "Not saved leaves room for the longest title that there could be" {
+  longest = "★ Everyone makes it, in a new record of 100 min!"
+  title = each(levels.all).title
+  expect " 8. {title}  Not saved {longest} ".char_count() <= min_columns
+}
+
+test "a terminal that's too small says Not saved too" with Autosave = Outbox(Game().progress()) {
+  var player = Player { session: ui.Session.new((60, 12)) }
+  fail_a_write()
+  expect words_of(player.press("").text().replace("\n", " "))
+    == "Please make the terminal at least 80 columns by 24 rows. Not saved"
 }
