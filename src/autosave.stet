@@ -7,6 +7,10 @@ import ./save_file { SaveFile }
 // How long quitting waits for the disk.
 const patience = 5s
 
+// A change that has waited this long counts as not saved, so that the screen can say so before it's
+// a second old.
+const overdue = 800ms
+
 const changed = tasks.Notify.new()
 
 pub type Status = off | saved | saving | not_saved
@@ -18,8 +22,9 @@ pub shared port Autosave = Outbox
 pub port type Outbox {
   // This is none in a game that isn't being saved.
   latest: Progress?,
-  is_waiting: Bool = false,
-  is_writing: Bool = false,
+  // When the oldest change was made, of those that are waiting and of those that are being written.
+  waiting_since: MonotonicTime? = none,
+  writing_since: MonotonicTime? = none,
   // Why the last write failed.
   failure: io.Error? = none,
 }
@@ -37,15 +42,16 @@ pub fn Outbox.offer(edit self, progress: Progress) {
 pub fn Outbox.status(self) -> Status {
   if @latest is none { return :off }
   if @failure is not none { return :not_saved }
-  if @is_busy() { :saving } else { :saved }
+  oldest = @writing_since else @waiting_since else return :saved
+  if Clock.monotonic() - oldest < overdue { :saving } else { :not_saved }
 }
 
 pub fn Outbox.last_failure(self) -> io.Error? { @failure }
 
-pub fn Outbox.is_busy(self) -> Bool { @is_waiting or @is_writing }
+pub fn Outbox.is_busy(self) -> Bool { @waiting_since is not none or @writing_since is not none }
 
 fn Outbox.ask_for_write(edit self) {
-  @is_waiting = true
+  @waiting_since = @waiting_since else Clock.monotonic()
   changed.wake_all()
 }
 
@@ -54,13 +60,12 @@ internal fn Outbox.retry(edit self) {
 }
 
 internal fn Outbox.begin_write(edit self) -> Progress? {
-  if not @is_waiting { return none }
-  (@is_waiting, @is_writing) = (false, true)
+  @writing_since = try @waiting_since.take()
   @latest
 }
 
 internal fn Outbox.end_write(edit self, take failure: io.Error?) {
-  (@is_writing, @failure) = (false, failure)
+  (@writing_since, @failure) = (none, failure)
   changed.wake_all()
 }
 

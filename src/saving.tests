@@ -1,8 +1,8 @@
 // These tests run the real main from one sitting to the next, on a simulated machine.
 import extra/tui
 import server/scenarios {
-  CommandResult, HostProcess, becomes_true, consistently, main_host, power_loss, read_file,
-  run_command, set_disk_fault, start_command, wait, write_file,
+  CommandResult, DiskFault, HostProcess, becomes_true, consistently, main_host, power_loss,
+  read_file, run_command, set_disk_fault, start_command, wait, write_file,
 }
 import ./main
 import ./screen_model { words_of }
@@ -267,5 +267,99 @@ test "saving between two digits doesn't end the number" {
     press(game, "\r5", "Red Mill :05")
     wait(1s)
     press(game, "3", "Red Mill :53")
+  })
+}
+
+test "a slow disk holds up no key, and the game says Not saved until it has caught up" {
+  at_home(() => {
+    game = start_at(1)
+    press(game, "\r", "Red Mill :00")
+    set_disk_fault(:slow(2s))
+    for minute in 1..=9 {
+      game.type_text("+")
+      wait(100ms)
+      expect screen(game).contains("Red Mill :0{minute}")
+      if minute < 5 { expect not screen(game).contains("Not saved") }
+    }
+
+    wait(100ms)
+    expect screen(game).contains("Not saved")
+    expect becomes_true(10s, () => not screen(game).contains("Not saved"))
+    power_loss()
+    set_disk_fault(:ok)
+    press(start_at(1), "\r", "Red Mill :09")
+  })
+}
+
+test "q asks if the disk keeps it waiting, and the game still finishes the write" {
+  at_home(() => {
+    game = start_at(1)
+    set_disk_fault(:slow(10s))
+    game.type_text("\r5q")
+    wait(5s)
+    press(game, "", "Your latest changes aren't saved.")
+    game.type_text("y")
+    expect game.wait_for_exit(1m) == 0
+    set_disk_fault(:ok)
+    press(start_at(1), "\r", "Red Mill :05")
+  })
+}
+
+const disks: List<DiskFault> = [:ok, :ok, :slow(150ms), :slow(400ms), :slow(2s), :full, :error]
+
+type DiskIndex = Size where it < disks.size
+type Tenths = Int where 1 <= it <= 12
+type Stop = kill | power_cut | ctrl_c | sigterm
+
+test "however the disk does and the game ends, only the last second is lost without a warning" (
+  steps: [(DiskIndex, Tenths); 5],
+  stop: Stop,
+) {
+  set_time_limit(120s)
+  at_home(() => {
+    game = start_at(1)
+    press(game, "\r", "Red Mill :00")
+
+    // Each step adds a minute to Red's departure, and then lets some tenths of a second pass.
+    for (disk, tenths) in steps {
+      set_disk_fault(disks[disk], optional: true)
+      game.type_text("+")
+      wait(100ms * tenths)
+    }
+
+    is_warned = screen(game).contains("Not saved")
+    match stop {
+      :kill => game.signal(:kill)
+      :power_cut => power_loss()
+      :ctrl_c => game.type_text(ctrl_c)
+      :sigterm => game.signal(:term)
+    }
+
+    _ = game.wait_for_exit(1m)
+    set_disk_fault(:ok)
+    next = start_at(1)
+    press(next, "\r", "Red Mill :0")
+    kept = List
+        .filled_by(6, minute => minute)
+        .first_where(minute => screen(next).contains("Red Mill :0{minute}"))
+      else panic("Red never left at that minute")
+    if not is_warned { expect steps[kept..].sum(step => step.1) <= 10 }
+    if stop is :ctrl_c | :sigterm and not game.terminal_output().contains("Not saved") {
+      expect kept == steps.size
+    }
+  })
+}
+
+test "a change is saved before Ctrl-Z suspends the game" {
+  at_home(() => {
+    game = start_at(1)
+    set_disk_fault(:slow(200ms))
+    game.type_text("\r5\x1a")
+
+    // It's about to stop once it has left the terminal's alternate screen.
+    expect becomes_true(2s, () => game.terminal_output().contains("\x1b[?1049l"))
+    power_loss()
+    set_disk_fault(:ok)
+    press(start_at(1), "\r", "Red Mill :05")
   })
 }

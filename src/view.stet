@@ -42,6 +42,8 @@ pub fn show(edit app: App) {
       app.game.change((edit editor, _) => editor.end_number())
     }
 
+    // Nothing can be written while the game is suspended.
+    if event is :key(:char('z'), :ctrl) { _ = autosave.catch_up() }
     false
   })
 
