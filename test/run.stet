@@ -1,50 +1,99 @@
-// Plays the first level and the largest in the built program, PROGRAM, on a terminal of its own.
+// Plays the first level and the largest in the built program, PROGRAM, on a terminal of its own,
+// and ends the game in each way that it should be saved by.
 import exec
 import net
 import settings
 import tasks
 import extra/tui
 
-// Plays the program's output on `screen`, which is a terminal emulator, until that shows `text`.
-fn wait_for(terminal: net.Conn, edit screen: tui.Pane, text: Str) {
-  while not screen.frame(0).text().contains(text) {
-    output = tasks.limit_waits(10s, () => terminal.next()) catch _ { none }
-    _ = screen.push(output else panic("it didn't show {text}, but {screen.frame(0).text()}"))
-  }
-}
+// `screen` is a terminal emulator.
+type Sitting { child: exec.Child, terminal: net.ConnId, screen: tui.Pane }
 
-fn main() {
-  program = settings.program("PROGRAM") else panic("PROGRAM isn't set")
+// The save goes in the folder that this script starts in, and not with the user's own.
+fn Sitting.new() -> Sitting {
+  program = settings.text("PROGRAM") else panic("PROGRAM isn't set")
   options = exec.Start {
     input: :terminal,
     output: :terminal,
+    error: :terminal,
     rows: 24,
     columns: 80,
     input_permit: exec.any_input(),
   }
 
-  :started(child) = exec.start(program, options) else panic("it didn't start")
+  :started(child) = exec.start("{program} --save game", options) else panic("it didn't start")
   terminal = Exec.stream(child, :input) else panic("it has no terminal")
-  var screen = tui.Pane.new(80, 24, 0)
-  wait_for(terminal, edit screen, "Ada changes at Market")
-  terminal.add("\rjj5".bytes)
-  wait_for(terminal, edit screen, "Blue  Market :05")
+  Sitting { child, terminal, screen: tui.Pane.new(80, 24, 0) }
+}
+
+// Types the keys, and plays the program's output on the screen until that shows `text`.
+fn Sitting.press(edit self, keys: Str, text: Str) {
+  @terminal.add(keys.bytes)
+  while not @screen.frame(0).text().contains(text) {
+    output = tasks.limit_waits(10s, () => @terminal.next()) catch _ { none }
+    _ = @screen.push(output else panic("it didn't show {text}, but {@screen.frame(0).text()}"))
+  }
+}
+
+fn Sitting.expect_exit(self, code: Int) {
+  // Read to the end, since it can't end while the terminal's buffer is full.
+  while tasks.limit_waits(10s, () => @terminal.next()) is not none {}
+  if exec.wait_for_end(@child) != :exited(code) { panic("it didn't exit with {code}") }
+}
+
+fn win_first_and_last() {
+  var game = Sitting()
+  game.press("", "Ada changes at Market")
+  game.press("\rjj5", "Blue  Market :05")
 
   // A real pause ends that number, and the next two digits still make one.
   _ = tasks.sleep(2s)
-  terminal.add("10".bytes)
-  wait_for(terminal, edit screen, "Ada gets to work 55 min sooner.")
-  terminal.add("k41".bytes)
-  wait_for(terminal, edit screen, "★ Everyone makes it, in a record 38 min!")
+  game.press("10", "Ada gets to work 55 min sooner.")
+  game.press("k41", "★ Everyone makes it, in a record 38 min!")
+
+  var second = Sitting()
+  second.press("", "is in use by another game")
+  second.expect_exit(1)
 
   // Esc and End choose the last level, where s copies each number from its solution.
-  terminal.add("\x1b".bytes)
-  wait_for(terminal, edit screen, "8. Everyone")
-  terminal.add("\x1b[F\r\r{"hhslslsj".repeat(8)}".bytes)
-  wait_for(terminal, edit screen, "★ Everyone makes it, in a record 362 min!")
-  terminal.add("qy".bytes)
+  game.press("\x1b", "8. Everyone")
+  game.press("\x1b[F\r\r{"hhslslsj".repeat(8)}", "★ Everyone makes it, in a record 362 min!")
+  game.terminal.add("q".bytes)
+  game.expect_exit(0)
+}
 
-  // Read to the end, since it can't end while the terminal's buffer is full.
-  while tasks.limit_waits(10s, () => terminal.next()) is not none {}
-  if not exec.wait_for_end(child) is :exited(0) { panic("it didn't end cleanly") }
+// Checks when Red leaves Church on the last level.
+fn resume(departs: Int) -> Sitting {
+  var game = Sitting()
+  game.press("", "Four routes, five buses")
+  game.press("\r", "Red   Church :{departs}")
+  game
+}
+
+fn main() {
+  win_first_and_last()
+
+  interrupted = resume(53)
+  interrupted.terminal.add("11\x03".bytes)
+  interrupted.expect_exit(130)
+
+  var terminated = resume(11)
+  terminated.press("12", "Red   Church :12")
+  _ = exec.stop(terminated.child, :term, 10s)
+
+  var closed = resume(12)
+  closed.press("13", "Red   Church :13")
+  _ = closed.terminal.into_owner()  // Dropping this closes the terminal.
+  _ = exec.wait_for_end(closed.child)
+
+  var killed = resume(13)
+  killed.press("14", "Red   Church :14")
+  _ = tasks.sleep(2s)
+  _ = exec.stop(killed.child, :kill, 10s)
+
+  var last = resume(14)
+  last.press("b", "★ Everyone makes it, in a record 362 min!")
+  last.press("\x1b", "38 min")
+  last.terminal.add("q".bytes)
+  last.expect_exit(0)
 }
