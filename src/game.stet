@@ -10,6 +10,14 @@ pub data Attempt { editor: Editor, best: Timetable? = none, followed: Size = 0 }
 
 // Returns a level's best, once this timetable has been on its screen too.
 fn best_after(level: Level, best: Timetable?, timetable: Timetable) -> Timetable? {
+  // It changes exactly when this is a first win or a quicker one, so the earlier of a tie stays.
+  claim result
+    == if level.is_won_by(timetable) and is_quicker(level, timetable, best) {
+      some(timetable)
+    } else {
+      best
+    }
+
   if not level.is_won_by(timetable) { return best }
   if best is some(earlier) and level.total_minutes(earlier) <= level.total_minutes(timetable) {
     return best
@@ -18,8 +26,18 @@ fn best_after(level: Level, best: Timetable?, timetable: Timetable) -> Timetable
   timetable
 }
 
+spec fn is_quicker(level: Level, timetable: Timetable, best: Timetable?) -> Bool {
+  if best is some(earlier) {
+    level.total_minutes(timetable) < level.total_minutes(earlier)
+  } else {
+    true
+  }
+}
+
 // A level may have changed since it was saved, so this keeps only what still fits and still wins.
 fn Attempt.restore(level: Level, saved: LevelProgress) -> Attempt {
+  claim if result.best is some(best) { level.is_won_by(best) }
+
   timetable = fit(level, saved.timetable) else level.first_timetable()
   var best: Timetable? = none
   if saved.best is some(times) and fit(level, times) is some(won) and level.is_won_by(won) {
@@ -30,6 +48,22 @@ fn Attempt.restore(level: Level, saved: LevelProgress) -> Attempt {
 }
 
 pub type Game { pub readonly attempts: List<Attempt>, pub readonly level_index: Size = 0 }
+  claim @attempts.size == levels.all.size
+
+  // A level's best always wins it, even one that came from a save.
+  claim every at, attempt in @attempts {
+    if attempt.best is some(best) { levels.all[at].is_won_by(best) }
+  }
+
+  // Nothing takes a level's best away, or makes it slower.
+  claim every method {
+    every at, attempt in old @attempts {
+      if attempt.best is some(was) {
+        @attempts[at].best is some(now)
+          and levels.all[at].total_minutes(now) <= levels.all[at].total_minutes(was)
+      }
+    }
+  }
 
 pub fn Game.new() -> Game {
   Game { attempts: levels.all.map(level => Attempt { editor: Editor(level.first_timetable()) }) }
@@ -68,6 +102,12 @@ pub fn Game.award(self) -> Award {
 
 // Every edit goes through here, so that a win is kept even if the next edit spoils it.
 pub fn Game.change(edit self, change: fn(edit Editor, Level)) {
+  claim @attempts[@level_index].best == best_after(
+    levels.all[@level_index],
+    (old @attempts)[@level_index].best,
+    @attempts[@level_index].editor.timetable,
+  )
+
   change(edit @attempts[@level_index].editor, levels.all[@level_index])
   edit attempt = @attempts[@level_index]
   attempt.best = best_after(levels.all[@level_index], attempt.best, attempt.editor.timetable)

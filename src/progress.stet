@@ -18,6 +18,11 @@ pub fn times_of(timetable: Timetable) -> List<Times> {
 
 // Puts these times on a level's routes, or returns none if they don't fit.
 pub fn fit(level: Level, times: [Times]) -> Timetable? {
+  // A timetable for the level's own routes comes back just as it was.
+  claim every timetable: Timetable {
+    if has_routes_of(level, timetable) and times == times_of(timetable) { result == timetable }
+  }
+
   if times.size != level.solution.size { return none }
   var timetable = List<Service>()
   for at, service in level.solution {
@@ -28,4 +33,9 @@ pub fn fit(level: Level, times: [Times]) -> Timetable? {
   }
 
   timetable
+}
+
+spec fn has_routes_of(level: Level, timetable: [Service]) -> Bool {
+  timetable.size == level.solution.size
+    and every at, service in timetable { service.route == level.solution[at].route }
 }
