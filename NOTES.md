@@ -43,4 +43,4 @@ None.
 - Levels are saved by their number. A timetable fits if it has as many routes as its level, each with as many stops.
 - The game refuses to start, with exit code 1, if the save can't be read or made, isn't whole and valid, or is in use by a running game, even through a symbolic link. It leaves the file as it was. It makes the folders for the usual save, but not for `--save`.
 - If a write fails, play goes on, and the title bar says "Not saved" until one succeeds. It says so too while a slow disk keeps a change waiting for most of a second. The game tries again at each change, on `q` and as it ends, and says on standard error if that last try fails.
-- The game touches no files but its save, a lock beside it, and a temporary file while it writes.
+- The game touches no files but its save, a lock beside it, and a temporary file while it writes. If there's no save yet, it makes an empty one at the start and removes it again, to see that it can.

@@ -21,6 +21,18 @@ Two digits make one number only if the second comes less than 1.5 seconds after 
 
 A trip reads like `08:00-08:25  53 late  ☂59  +59`: when they set off and when they're due, how they did, their minutes in the rain, and what your last edit did to their arrival.
 
+The list of levels shows the mark and minutes of each level's best, which is the winning timetable with the fewest minutes that you've had.
+
+## Saving
+The game saves itself as you play: each level's timetable and best, and which level is open. The save is `~/.local/state/connection/save.json`, or `$XDG_STATE_HOME/connection/save.json` if that's set. To start over, quit and delete that file. The empty `save.json.lock` beside it keeps a second game out while one is running, and never needs removing.
+
+| Option | What it does |
+|-|-|
+| `--save FILE` | use this file instead, so that two people can each have a game |
+| `--no-save` | read and write nothing |
+
+The game won't start on a save that's damaged or in use, or that it can't read or make. If it can't write during play, the title bar says "Not saved", and `q` tries again before it asks.
+
 ## What's proved
 These hold for every level and timetable, for calls that return.
 - Each resident's trip to work and home can really be made on the timetable's buses and the level's footpaths, with the whole time for each change and walk, at any minute of the hour. No other way arrives sooner, and none arrives as soon with fewer legs. The planner finds a journey if there is any.
@@ -31,14 +43,18 @@ These hold for every level and timetable, for calls that return.
 - Holding a bus delays the rest of its run by just that much, and nothing before it.
 - A route is charged enough buses to run it, and no fewer would do.
 - The timetable being edited earns an award exactly when everyone has a way to be on time in both directions, and the routes' buses add up to no more than you're given. It's a star exactly when the trips also take no more minutes in all than on the level's stored timetable.
+- A level's best always wins it, even one that came from a save. Once a sitting has begun, nothing takes a best away or makes it slower. An edit replaces it exactly when the new timetable wins, and is the first win or takes fewer minutes.
+- The numbers that are taken from a timetable for saving give the same timetable when they're put back on the same routes.
 
-The proofs stop at these answers. Putting them into words and onto the screen is only tested.
+The proofs stop at these answers. Putting them into words, onto the screen and into the save file is only tested.
 
 ## What's only tested
 - The screen. Every word of the title bar, the timetable, the table of residents, the followed trip and the news is compared with a model, after random edits and random keys. The model is given where and when each leg begins and ends, and works out the rest from the timetable. The title for beating a record is tried on a level with a slower stored timetable, since no timetable is known to beat a real one.
 - That nothing is cut off. Every trip of every level is followed at 80 columns and each height from 24 to 45, as are the longest journeys that a search found. Random timetables are tried at random sizes up to 120 by 50, and the dialogs at 80 by 24. The widest row fills all 80 columns, so a new level could overflow it, with a change onto a ride that's held at two stops.
 - What each key in the table above does, and that it changes nothing else.
-- Editing and undo, and which timetable an edit is compared with, against a model. `r`, `s`, the map and each level's best award have just examples.
+- Editing and undo, and which timetable an edit is compared with, against a model. `r`, `s` and the map have just examples.
+- That `b` and the list of levels give the first of the quickest wins that the title bar showed, after random keys on the first three levels.
+- Saving. Random games are saved and restored. The whole program is run on a simulated disk that's slow, full or failing at random, and is then killed, interrupted or has its power cut. It has to come back with a state that it had, and to have said "Not saved" if that's over a second old. Damaged saves, two games at once, changed levels and a game that's left alone have examples. The built program is ended by `q`, Ctrl-C, SIGTERM, SIGKILL and a closed terminal.
 - That a number typed after a pause or any other key is an edit of its own, and that the game waits unchanged while the terminal is too small, with random keys and pauses.
 - Every level is won by a stored timetable, which the tests also type in from the keyboard. Its total is the best that a search found, and isn't proved to be the least.
 - Arrival times match a separate minute-by-minute model of the town, and shifting the whole timetable past the top of the hour changes no journey's length. On each leg, a resident takes the first bus that they can.
