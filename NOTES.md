@@ -1,7 +1,7 @@
 # Notes
 
 ## Open questions about the spec
-None.
+- Should a number that's typed after a pause join the run before it? The ticket on runs counts digits as part of a run, and says that stopping to think doesn't end one. But then `5`, a pause, `10` and `u` would give :00, where rule 9 promises :05. The ticket doesn't name rule 9, so that stands, and such a number begins a new run. `+`, `=`, `-`, `]` and `[` carry a run on after any pause.
 
 ## Rules that must always hold
 1. Residents take the earliest-arriving journey there is, and are never left stranded when there's one.
@@ -16,6 +16,8 @@ None.
 10. Nobody stands in the rain while their bus is held at their stop, and every minute of a trip is counted just once.
 11. However the game ends, it next opens with a whole state that you really had. Unless it said "Not saved", only your last second can be missing.
 12. A level's best never gets worse by anything that you do in the game, and its mark and minutes are always those of the timetable that `b` brings back.
+13. One `u` after a run of changes gives exactly the timetable from before it, and every earlier edit can still be undone.
+14. During a run, the news and each trip's last number are true of the whole run.
 
 ## Other rules
 - A level's target is that every resident gets to work and home again by their own deadlines, with no more buses than the level gives.
@@ -31,9 +33,12 @@ None.
 - After more than 30 minutes in the rain at one stop, "missed by" says how long before the resident was ready the previous bus left.
 - If the followed trip has more legs than there are rows for, they go two to a row, with just their times and rain.
 - A trip's minutes run from when the resident is ready until they arrive, and a level's total adds up every trip.
-- A level's best is the winning timetable with the fewest minutes in all that has been on its screen, even after just the first digit of a number. Of two that tie, the earlier stays, and `r` and `u` leave it alone. `b` puts it back as one edit, and does nothing on a level that was never won. Hints don't affect awards, so `s` on every number earns the star.
-- A typed digit takes effect at once. If the very next key is a digit too, and comes within README.md's limit, they make a two-digit number, as one edit, unless that would be 60 or more. Any other key, such as Enter, ends the number. A pause by itself changes no number and no news.
-- An edit that changes nothing, such as typing the number that's already there, leaves nothing to undo.
+- A level's best is the winning timetable with the fewest minutes in all that has been on its screen, even after just the first digit of a number. Of two that tie, the earlier stays, and `r` and `u` leave it alone. `b` puts it back as one edit, and only ends the run on a level that was never won. Hints don't affect awards, so `s` on every number earns the star.
+- A typed digit takes effect at once. If the very next key is a digit too, and comes within README.md's limit, they make a two-digit number, unless that would be 60 or more. Any other key, such as Enter, ends the number. A pause by itself changes no number and no news.
+- A run of changes to one number, by `+`, `=`, `-`, `]`, `[` or digits, is one edit. Each change shows at once, and is compared with the timetable from before the run.
+- A run ends when the cursor moves to another number, on `u`, `r`, `b` or `s`, and when a level is opened, even the same one. `r`, `b` and `s` are edits of their own. A pause doesn't end it, nor does following another trip, an arrow that can't move the cursor, or opening and closing a dialog.
+- A digit that comes 1.5 seconds or more after the run's latest change begins a new run, whatever other keys came between.
+- An edit that changes nothing, such as a run that has come back to where it began, leaves nothing to undo, and its news is that nobody arrives any sooner or later. The run can go on from there.
 - The news names only the trip that gained the most and the one that lost the most, and the first in the table if several tie. It puts a loss down to the rain if that grew, or else to a held bus if that did.
 - `q` tries to save, and asks first only if that fails or takes more than 5 seconds. With `--no-save`, it asks if you've edited anything. Ctrl-C never asks.
 - In a terminal that's too small, the game just asks for a larger one, says "Not saved" if that's so, and waits. No key does anything but quit.
