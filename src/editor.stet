@@ -10,17 +10,19 @@ type Version { timetable: Timetable, cursor: Cell }
 pub type Editor {
   pub readonly timetable: Timetable,
   pub readonly cursor: Cell = Cell {},
-  // The timetable before the last edit or undo, to show what that changed.
+  // The timetable before the last edit or undo, to show what that changed. A run is one edit.
   pub readonly previous: Timetable? = none,
   past: List<Version> = [],
-  typing: Typing? = none,
+  run: EditRun? = none,
+  // A digit that a second may follow.
+  tens: Minute? = none,
 }
 
-// A digit that a second may follow, when it was typed, and how many versions there were to undo
-// before that.
-type Typing { tens: Minute, typed_at: Duration, past_size: Size }
+// A run of changes to the number under the cursor, which goes into `past` only when it ends.
+// `changed_at`, like each `now`, is how long the game had been running.
+type EditRun { start: Timetable, changed_at: Duration }
 
-// A pause this long ends a number.
+// A digit after a pause this long begins a new number, and a new run.
 const typing_pause = 1500ms
 
 pub fn Editor.new(take timetable: Timetable) -> Editor { Editor { timetable } }
@@ -33,33 +35,50 @@ pub fn Editor.value(self) -> Minute {
 pub fn Editor.move(edit self, rows: Int = 0, stops: Int = 0) {
   row = (@cursor.service * 2 + Int(@cursor.direction) + rows).clamp(0, @timetable.size * 2 - 1)
   stop = (@cursor.stop + stops).clamp(0, @timetable[row / 2].route.drives.size - 1)
-  @cursor = Cell { service: row / 2, direction: Direction.all[row % 2], stop }
-  @typing = none
+  cursor = Cell { service: row / 2, direction: Direction.all[row % 2], stop }
+  if cursor == @cursor { @end_number() } else { @end_run() }
+  @cursor = cursor
 }
 
 // A departure goes around the clock, and a wait stops at 0 and at 59.
-pub fn Editor.nudge(edit self, minutes: Int) {
+pub fn Editor.nudge(edit self, minutes: Int, now: Duration) {
   wanted = @value() + minutes
-  @set(if @cursor.stop == 0 { minute_of(wanted) } else { wanted.clamp(0, hour - 1) })
+  @set_in_run(if @cursor.stop == 0 { minute_of(wanted) } else { wanted.clamp(0, hour - 1) }, now)
 }
 
-// A digit takes effect at once. A second replaces it with the two together, as one edit, unless
-// it comes after a pause or that would be 60 or more. `now` is how long the game has been running.
+// A digit takes effect at once. A second replaces it with the two together, unless it comes after
+// a pause or that would be 60 or more.
 pub fn Editor.type_digit(edit self, digit: Minute, now: Duration) {
-  if @typing is some(first)
-      and now - first.typed_at < typing_pause
-      and Minute.of(first.tens * 10 + digit) is some(minutes) {
-    if @past.size > first.past_size { @undo() }
-    @set(minutes)
+  // One undo has to take back a number that's typed after a pause, and no more.
+  if @run is some(run) and now - run.changed_at >= typing_pause { @end_run() }
+
+  if @tens is some(tens) and Minute.of(tens * 10 + digit) is some(minutes) {
+    @set_in_run(minutes, now)
   } else {
-    past_size = @past.size
-    @set(digit)
-    @typing = Typing { tens: digit, typed_at: now, past_size }
+    @set_in_run(digit, now)
+    @tens = digit
   }
 }
 
+// Begins a run if there's none.
+fn Editor.set_in_run(edit self, minutes: Minute, now: Duration) {
+  run = EditRun { start: @run?.start else @timetable, changed_at: now }
+  @previous = run.start
+  @run = run
+  @tens = none
+  @timetable[@cursor.service].set(@cursor.direction, @cursor.stop, minutes)
+}
+
 // The next digit begins a new number.
-pub fn Editor.end_number(edit self) { @typing = none }
+pub fn Editor.end_number(edit self) { @tens = none }
+
+// The next change begins a new edit.
+pub fn Editor.end_run(edit self) {
+  @end_number()
+  if @run.take() is some(run) and run.start != @timetable {
+    @past.push(Version { timetable: run.start, cursor: @cursor })
+  }
+}
 
 // Sets the number under the cursor to what another timetable for the same routes has there.
 pub fn Editor.copy_from(edit self, other: Timetable) {
@@ -72,8 +91,9 @@ pub fn Editor.set(edit self, minutes: Minute) {
   @change_to(changed)
 }
 
+// This is an edit of its own, and never part of a run.
 pub fn Editor.change_to(edit self, take timetable: Timetable) {
-  @typing = none
+  @end_run()
   @previous = @timetable
   if timetable == @timetable { return }
   @past.push(Version { timetable: replace(edit @timetable, timetable), cursor: @cursor })
@@ -81,7 +101,7 @@ pub fn Editor.change_to(edit self, take timetable: Timetable) {
 
 // Also moves the cursor to the number that's put back.
 pub fn Editor.undo(edit self) {
-  @typing = none
+  @end_run()
   version = @past.pop() else return
   @previous = replace(edit @timetable, version.timetable)
   @cursor = version.cursor

@@ -22,12 +22,12 @@ fn after_digits(digits: [Minute]) -> Editor {
 
 test "a departure goes around the clock, and a wait doesn't" {
   var editor = Editor(two_routes)
-  editor.nudge(5)
+  editor.nudge(5, now: 0s)
   expect editor.value() == 3
-  editor.nudge(-4)
+  editor.nudge(-4, now: 0s)
   expect editor.value() == 59
   editor.move(stops: 1)
-  editor.nudge(-1)
+  editor.nudge(-1, now: 0s)
   expect editor.value() == 0
 }
 
@@ -63,7 +63,7 @@ test "the cursor keeps to the numbers on a shorter route" {
   expect editor.cursor == Cell { service: 1, direction: :back }
 }
 
-type Step = move(i8, i8) | nudge(i8) | digit(Digit, after: HalfSeconds) | undo
+type Step = move(i8, i8) | nudge(i8, after: HalfSeconds) | digit(Digit, after: HalfSeconds) | undo
 type Digit = Int where 0 <= it <= 9
 type HalfSeconds = Int where 0 <= it <= 4
 
@@ -72,7 +72,10 @@ test "undo always leads back to the first timetable" (steps: List<Step>) {
   for step in steps {
     match step {
       :move(rows, stops) => editor.move(rows, stops)
-      :nudge(minutes) => editor.nudge(minutes)
+      :nudge(minutes, after) => {
+        now += 500ms * after
+        editor.nudge(minutes, now)
+      }
       :digit(digit, after) => {
         now += 500ms * after
         editor.type_digit(digit, now)
@@ -95,16 +98,23 @@ fn numbers_in(timetable: Timetable) -> Numbers {
   ])
 }
 
-// A model of the editor. `past` has the numbers and the cursor from before each edit.
+// A model of the editor. `past` has the numbers and the cursor from before each edit, and
+// `before_run` has the numbers and the past from before a run that's still going.
 type Table {
   numbers: Numbers,
   row: Int = 0,
   column: Int = 0,
   previous: Numbers? = none,
-  past: List<(Numbers, Int, Int)> = [],
+  past: Past = [],
+  before_run: (Numbers, Past)? = none,
 }
 
+type Past = List<(Numbers, Int, Int)>
+
+// It's as if the run so far had never been, and this were its only change.
 fn Table.write(edit self, minutes: Minute) {
+  if @before_run is some((numbers, past)) { (@numbers, @past) = (numbers, past) }
+  @before_run = (@numbers, @past)
   @previous = @numbers
   if @numbers[@row][@column] != minutes { @past.push((@numbers, @row, @column)) }
   @numbers[@row][@column] = minutes
@@ -115,34 +125,38 @@ test "an edit changes only the number under the cursor, and is compared with wha
 ) {
   var editor = Editor(two_routes), model = Table { numbers: numbers_in(two_routes) }, now = 0s
 
-  // A digit that was just typed, and the model from before it.
-  var typed: (Digit, Table)? = none
+  // A digit that was just typed.
+  var typed: Digit? = none
   for step in steps {
     first = typed.take()
     match step {
       :move(rows, stops) => {
         editor.move(rows, stops)
+        from = (model.row, model.column)
         model.row = (model.row + rows).clamp(0, 3)
         model.column = (model.column + stops).clamp(0, model.numbers[model.row].size - 1)
+        if (model.row, model.column) != from { model.before_run = none }
       }
-      :nudge(minutes) => {
-        editor.nudge(minutes)
+      :nudge(minutes, after) => {
+        now += 500ms * after
+        editor.nudge(minutes, now)
         sum = model.numbers[model.row][model.column] + minutes
         model.write(if model.column == 0 { sum.floor_mod(60) } else { sum.clamp(0, 59) })
       }
       :digit(digit, after) => {
         now += 500ms * after
         editor.type_digit(digit, now)
-        if first is some((tens, before)) and tens < 6 and after < 3 {
-          model = before
+        if after >= 3 { model.before_run = none }
+        if first is some(tens) and tens < 6 and after < 3 {
           model.write(tens * 10 + digit)
         } else {
-          typed = (digit, model)
+          typed = digit
           model.write(digit)
         }
       }
       :undo => {
         editor.undo()
+        model.before_run = none
         if model.past.pop() is some((numbers, row, column)) {
           model = Table { ..model, numbers, row, column, previous: model.numbers }
         }

@@ -62,18 +62,19 @@ fn stop_cells(run: Run, cursor: Size?) -> List<tui.Run> {
 }
 
 pub fn handle_keys(edit editor: Editor, level: Level) {
+  now = ui.elapsed()
   if ui.is_pressed(:up) or ui.is_pressed(:char('k')) { editor.move(rows: -1) }
   if ui.is_pressed(:down) or ui.is_pressed(:char('j')) { editor.move(rows: 1) }
   if ui.is_pressed(:left) or ui.is_pressed(:char('h')) { editor.move(stops: -1) }
   if ui.is_pressed(:right) or ui.is_pressed(:char('l')) { editor.move(stops: 1) }
-  if ui.is_pressed(:char('+')) or ui.is_pressed(:char('=')) { editor.nudge(1) }
-  if ui.is_pressed(:char('-')) { editor.nudge(-1) }
-  if ui.is_pressed(:char(']')) { editor.nudge(5) }
-  if ui.is_pressed(:char('[')) { editor.nudge(-5) }
+  if ui.is_pressed(:char('+')) or ui.is_pressed(:char('=')) { editor.nudge(1, now) }
+  if ui.is_pressed(:char('-')) { editor.nudge(-1, now) }
+  if ui.is_pressed(:char(']')) { editor.nudge(5, now) }
+  if ui.is_pressed(:char('[')) { editor.nudge(-5, now) }
   if ui.is_pressed(:char('u')) { editor.undo() }
   if ui.is_pressed(:char('r')) { editor.change_to(level.first_timetable()) }
   if ui.is_pressed(:char('s')) { editor.copy_from(level.solution) }
   for digit, char in "0123456789".char_list() {
-    if ui.is_pressed(:char(char)) { editor.type_digit(digit, now: ui.elapsed()) }
+    if ui.is_pressed(:char(char)) { editor.type_digit(digit, now) }
   }
 }

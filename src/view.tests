@@ -184,6 +184,103 @@ test "a number typed after a pause has its own news, which another pause leaves 
   expect player.pause(10s).text() == screen
 }
 
+const no_news = "Nobody arrives any sooner or later."
+
+fn news_in(frame: Frame) -> Text { frame.text().lines()[frame.rows - 2] }
+
+// When Red leaves Market on level 1, and when Blue does.
+fn Player.market_times(self) -> (Int, Int) {
+  timetable = @app.game.editor().timetable
+  (timetable[0].back.departs, timetable[1].out.departs)
+}
+
+// Presses u, which has to give these times.
+fn Player.undo_to(edit self, red: Int, blue: Int) {
+  _ = @press("u")
+  expect @market_times() == (red, blue)
+}
+
+test "ten taps are one edit, with one piece of news and one undo" {
+  var player = Player {}
+  tapped = player.press("\r{down}{down}{each("+", "=").repeat(10)}")
+  expect tapped.text().contains("Blue  Market :10") and tapped.text().contains(" -50 17:30")
+  expect news_in(tapped) == "Ada gets to work 50 min sooner."
+  undone = player.press("u")
+  expect undone.text().contains("Blue  Market :00") and undone.text().contains(" +50 17:30")
+  expect news_in(undone) == "Ada now stands in the rain for 50 min."
+  expect player.press("u").text() == undone.text()
+}
+
+test "each number has a run of its own" {
+  var player = Player {}
+  frame = player.press("\r{down}{down}]]{up}]]+")
+  expect frame.text().contains("★ Everyone makes it")
+  expect news_in(frame) == "Ada gets home 49 min sooner."
+  player.undo_to(red: 30, blue: 10)
+  player.undo_to(red: 30, blue: 0)
+}
+
+test "digits and taps make one run" {
+  var player = Player {}
+  expect news_in(player.press("\r{down}]45----")) == "Ada gets home 49 min sooner."
+  expect player.market_times() == (41, 0)
+  player.undo_to(red: 30, blue: 0)
+}
+
+test "a run outlasts a pause, Tab, the help and an arrow that's stuck, but not a move and back" {
+  (arrows, sooner, undone) = each<(Str, Int, Int)>((left, 50, 0), ("{down}{up}", 55, 5))
+  var player = Player {}
+  _ = player.press("\r{down}{down}]")
+  _ = player.pause(3s)
+  expect news_in(player.press("\t?\r{arrows}]")) == "Ada gets to work {sooner} min sooner."
+  player.undo_to(red: 30, blue: undone)
+}
+
+test "a run that has come back to where it began leaves nothing to undo" {
+  var player = Player {}
+  expect news_in(player.press("\r{down}{down}10{up}{each("++--", "]".repeat(12))}")) == no_news
+  expect player.market_times() == (30, 10)
+  player.undo_to(red: 30, blue: 0)
+}
+
+test "a run goes on from where it began" {
+  var player = Player {}
+  expect news_in(player.press("\r{down}{down}10{up}+-]]+")) == "Ada gets home 49 min sooner."
+  player.undo_to(red: 30, blue: 10)
+  player.undo_to(red: 30, blue: 0)
+}
+
+test "s is an edit of its own between two runs" {
+  var player = Player {}
+  _ = player.press("\r{down}{down}++s++")
+  expect player.market_times() == (30, 12)
+  for blue in [10, 2, 0] { player.undo_to(red: 30, blue) }
+}
+
+test "a run on a wait tells who gained and who lost by all of it" {
+  var player = Player {}
+  frame = player.press("\r{escape}{down}{down}\r\r{right}+[[]++")
+  rows = frame.text().lines().map(row => words_of(row))
+  expect rows.any(row => row.starts_with("Red Mill :00 ▸ Market :08 +7 :15 ▸ Bridge"))
+  expect rows.any(row => row.starts_with("Elsa ") and row.contains(" -53 17:50"))
+  expect rows.any(row => row.starts_with("Flo ") and row.ends_with(" +7"))
+  expect news_in(frame) == "Elsa gets to work 53 min sooner. Flo now sits in a held bus for 7 min."
+  undone = player.press("u").text()
+  expect undone.contains("Red   Mill   :00 ▸ Market :08 +0 :08")
+  expect player.press("u").text() == undone
+}
+
+test "one undo takes back a number that's typed after a pause, even one that returns to the start" {
+  (typed, blue) = each<(Str, Int)>(("10", 10), ("0", 0), ("10++", 12))
+  var player = Player {}
+  _ = player.press("\r{down}{down}{each("]", "5")}")
+  _ = player.pause(2s)
+  _ = player.press("{each("", "\t")}{typed}")
+  expect player.market_times() == (30, blue)
+  player.undo_to(red: 30, blue: 5)
+  player.undo_to(red: 30, blue: 0)
+}
+
 test "a round trip that grows too long shows another bus" {
   before = screen_after(2, "{down}{right}13")
   expect before.contains("60 min") and before.contains("Buses: 2 of 2")
@@ -195,8 +292,8 @@ test "a round trip that grows too long shows another bus" {
 test "each edit shows who's sooner, who's later and who's in the rain" {
   expect screen_after(0, "").contains("08:00-08:25  44 late  ☂50      17:30-17:55  43 late  ☂49")
   expect screen_after(0, "{down}{down}10").contains("08:00-08:25  6 early       -50 17:30")
-  expect screen_after(0, "{down}{down}10-").contains("08:00-08:25  53 late  ☂59  +59 17:30")
-  expect screen_after(0, "{down}{down}10-u").contains("08:00-08:25  6 early       -59 17:30")
+  expect screen_after(0, "jj10kj-").contains("08:00-08:25  53 late  ☂59  +59 17:30")
+  expect screen_after(0, "jj10kj-u").contains("08:00-08:25  6 early       -59 17:30")
   expect screen_after(0, "{down}{down}16").contains("08:00-08:25  on time   ☂6  -44 17:30")
 }
 
@@ -507,11 +604,12 @@ const other_keys: List<Text> = [up, down, left, right, back_tab, escape, "\x7f"]
 
 type OtherKey = Size where it < other_keys.size
 
-test "after any other key, a typed number is an edit of its own" (
+test "after any other key, a number is as typed, and after a pause it's an edit of its own" (
   level: LevelIndex,
   earlier: Minute,
   between: List<OtherKey>,
   is_too_small_between: Bool,
+  has_paused: Bool,
   minutes: Minute,
 ) {
   set_time_limit(120s)
@@ -523,9 +621,11 @@ test "after any other key, a typed number is an edit of its own" (
   player.session.resize((80, 24))
   if player.app.dialog is not none { _ = player.press(escape) }
 
+  if has_paused { _ = player.pause(1500ms) }
   before = copy player.app.game.editor()
   _ = player.press("{minutes}")
   expect player.app.game.editor().value() == minutes
+  if not has_paused { return }
   expect player.app.game.editor().previous == before.timetable
   if minutes != before.value() { _ = player.press("u") }
   expect player.app.game.editor().timetable == before.timetable
@@ -538,7 +638,7 @@ const pauses = [0s, 800ms, 1499ms, 1500ms, 3s, 24h]
 type PauseIndex = Size where it < pauses.size
 type Digit = Int where 0 <= it <= 9
 
-test "however digits are timed, each number is the one that was typed, with its own news and undo" (
+test "however digits are timed, each number is as typed, and a pause gives it its own news and undo" (
   level: LevelIndex,
   typed: [(PauseIndex, Digit); 8],
 ) {
@@ -546,14 +646,15 @@ test "however digits are timed, each number is the one that was typed, with its 
   var player = Player.on_level(level)
   var screen = player.press(each("", right)).text()
 
-  // What has stood under the cursor, and whether the last of those is still a single digit.
+  // What has stood under the cursor between runs, and what's there now, which may be one digit.
   var numbers: List<Int> = [0], is_one_digit = false
-  for (pause, digit) in typed {
+  for at, (pause, digit) in typed {
     expect player.pause(pauses[pause]).text() == screen
 
+    if at == 0 or pauses[pause] >= 1500ms { numbers.push(digit) }
     last = numbers.size - 1
     joins = is_one_digit and pauses[pause] < 1500ms and numbers[last] < 6
-    if joins { numbers[last] = numbers[last] * 10 + digit } else { numbers.push(digit) }
+    numbers[last] = if joins { numbers[last] * 10 + digit } else { digit }
     is_one_digit = not joins
 
     frame = player.press("{digit}")
