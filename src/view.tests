@@ -257,6 +257,31 @@ test "s is an edit of its own between two runs" {
   for blue in [10, 2, 0] { player.undo_to(red: 30, blue) }
 }
 
+test "opening any level ends a run, and so does b with no best to bring back" {
+  var player = Player {}
+  ender = each("{escape}\r\r", "{escape}{down}\r\r{escape}{up}\r\r", "b")
+  expect news_in(player.press("\r{down}{down}]{ender}")) == "Ada now stands in the rain for 55 min."
+  expect news_in(player.press("]")) == "Ada gets to work 55 min sooner."
+  player.undo_to(red: 30, blue: 5)
+  player.undo_to(red: 30, blue: 0)
+}
+
+test "going on to the next level ends a run, but closing the list after the last doesn't" {
+  (level, back, undone) = each<(Size, Str, Int)>((0, "\r{escape}{up}\r\r", 0), (7, escape, -1))
+  var player = Player.on_level(level), start = levels.all[level].solution
+  start[0].out.departs = (start[0].out.departs + 59) % 60
+  player.change_to(start)
+  expect player.press("+").text().contains("★ Everyone makes it")
+  _ = player.press("\r{back}+u")
+  expect player.app.game.editor().value() == levels.all[level].solution[0].out.departs + undone
+}
+
+test "a win in the middle of a run is still the best" {
+  var player = Player {}
+  _ = player.press("\r{down}{down}10{up}]]+]]ub")
+  expect player.market_times() == (41, 10)
+}
+
 test "a run on a wait tells who gained and who lost by all of it" {
   var player = Player {}
   frame = player.press("\r{escape}{down}{down}\r\r{right}+[[]++")
@@ -518,7 +543,7 @@ test "of two wins that tie, b brings back the earlier" {
   expect player.state().timetable == timed(0, [[0], [41], [12], [30]])
 }
 
-test "b does nothing on a level that was never won" {
+test "b changes nothing on the screen of a level that was never won" {
   var player = Player.on_level(0)
   _ = player.press(first_level_won)
   player.app.game.open_level(7)
