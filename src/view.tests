@@ -698,6 +698,81 @@ test "however digits are timed, each number is as typed, and a pause gives it it
   }
 }
 
+// `away` opens a level and ends on this one, and `look` opens and closes a dialog or follows a
+// trip.
+type Act = tap | digit | arrow | whole_edit | undo | away | look
+
+table keys_for(act: Act) -> List<Text> {
+  :tap        => ["+", "=", "-", "]", "["]
+  :digit      => ["0", "1", "5", "7"]
+  :arrow      => [up, down, left, right]
+  :whole_edit => ["r", "b", "s"]
+  :undo       => ["u"]
+  :away       => ["{escape}\r\r", "{escape}{down}\r\r{escape}{up}\r\r"]
+  :look       => ["\t", back_tab, "m\r", "?\r", "{escape}{escape}", "qn"]
+}
+
+// Changes come up most often, so that runs get long.
+const acts: List<Act> = Act.all.list() + [:tap, :tap, :tap, :tap, :digit]
+
+test "whatever is pressed and whenever, each run has the news and the undo of one edit" (
+  level: EarlyLevel,
+  seed: u64,
+) {
+  set_time_limit(120s)
+  var player = Player.on_level(level), rng = random.new(seed)
+  player.change_to(levels.all[level].solution)
+
+  // Each edit, as the timetables before and after it, and what the screen has to compare with.
+  var edits: List<(Timetable, Timetable)> = [
+    (levels.all[level].first_timetable(), levels.all[level].solution),
+  ]
+  var compared = edits[0].0, is_in_run = false, since_change = 0s
+  for _ in 0..30 {
+    pause = if rng.below(3) == 0 { pauses[rng.below(pauses.size)] } else { 0s }
+    _ = player.pause(pause)
+    since_change += pause
+
+    act = acts[rng.below(acts.size)]
+    keys = keys_for(act)
+    before = player.state()
+    frame = player.press(keys[rng.below(keys.size)])
+    after = player.state()
+    match act {
+      :tap | :digit => {
+        if not is_in_run or (act is :digit and since_change >= 1500ms) {
+          edits.push((before.timetable, after.timetable))
+        }
+
+        edits[edits.size - 1].1 = after.timetable
+        (compared, is_in_run, since_change) = (edits[edits.size - 1].0, true, 0s)
+      }
+      :whole_edit => {
+        edits.push((before.timetable, after.timetable))
+        (compared, is_in_run) = (before.timetable, false)
+      }
+      :undo => {
+        edits.retain(((from, to)) => from != to)
+        undone = edits.pop()
+        expect after.timetable == (undone.map(((from, _)) => from) else before.timetable)
+        if undone is not none { compared = before.timetable }
+        is_in_run = false
+      }
+      :arrow => if after != before { is_in_run = false }
+      :away => is_in_run = false
+      :look => {}
+    }
+
+    expect player.app.game.editor().previous == compared
+    expect_true_screen(player.app.game, frame)
+  }
+
+  for (from, to) in reverse edits {
+    if from != to { _ = player.press("u") }
+    expect player.state().timetable == from
+  }
+}
+
 // These leave room for the request to make the terminal larger.
 type TooFewColumns = Int where 20 <= it < 80
 type TooFewRows = Int where 4 <= it < 24
