@@ -17,6 +17,8 @@ pub type Editor {
   // A digit that a second may follow.
   tens: Minute? = none,
 }
+  // During a run, what's shown is compared with the timetable from before all of it.
+  claim if @run is some(run) { @previous == run.start }
 
 // A run of changes to the number under the cursor, which goes into `past` only when it ends.
 // `changed_at`, like each `now`, is how long the game had been running.
@@ -24,6 +26,20 @@ type EditRun { start: Timetable, changed_at: Duration }
 
 // A digit after a pause this long begins a new number, and a new run.
 const typing_pause = 1500ms
+
+// The timetables that undo would go back through, from the last to the first.
+spec fn Editor.undoable(self) -> [Timetable] {
+  ended = @past.map(version => version.timetable)
+  if @run is some(run) and run.start != @timetable { ended + [run.start] } else { ended }
+}
+
+// Says that `after` is in the run that `before` was in, or in a new one if there was none, and
+// that all the edits before that run are still there to undo.
+spec fn carries_on(before: Editor, after: Editor) -> Bool {
+  after.run is some(run)
+    and run.start == (if before.run is some(earlier) { earlier.start } else { before.timetable })
+    and after.past == before.past
+}
 
 pub fn Editor.new(take timetable: Timetable) -> Editor { Editor { timetable } }
 
@@ -33,6 +49,9 @@ pub fn Editor.value(self) -> Minute {
 
 // The cursor stops at the edges of the table.
 pub fn Editor.move(edit self, rows: Int = 0, stops: Int = 0) {
+  claim @undoable() == (old self).undoable() and @timetable == old @timetable
+  claim @run == if @cursor == old @cursor { old @run } else { none }
+
   row = (@cursor.service * 2 + Int(@cursor.direction) + rows).clamp(0, @timetable.size * 2 - 1)
   stop = (@cursor.stop + stops).clamp(0, @timetable[row / 2].route.drives.size - 1)
   cursor = Cell { service: row / 2, direction: Direction.all[row % 2], stop }
@@ -42,6 +61,8 @@ pub fn Editor.move(edit self, rows: Int = 0, stops: Int = 0) {
 
 // A departure goes around the clock, and a wait stops at 0 and at 59.
 pub fn Editor.nudge(edit self, minutes: Int, now: Duration) {
+  claim carries_on(old self, self)
+
   wanted = @value() + minutes
   @set_in_run(if @cursor.stop == 0 { minute_of(wanted) } else { wanted.clamp(0, hour - 1) }, now)
 }
@@ -50,6 +71,14 @@ pub fn Editor.nudge(edit self, minutes: Int, now: Duration) {
 // a pause or that would be 60 or more.
 pub fn Editor.type_digit(edit self, digit: Minute, now: Duration) {
   // One undo has to take back a number that's typed after a pause, and no more.
+  claim if (old @run) is some(earlier) and now - earlier.changed_at >= 1500ms {
+    @run is some(run)
+      and run.start == old @timetable
+      and @past.map(version => version.timetable) == (old self).undoable()
+  } else {
+    carries_on(old self, self)
+  }
+
   if @run is some(run) and now - run.changed_at >= typing_pause { @end_run() }
 
   if @tens is some(tens) and Minute.of(tens * 10 + digit) is some(minutes) {
@@ -74,6 +103,8 @@ pub fn Editor.end_number(edit self) { @tens = none }
 
 // The next change begins a new edit.
 pub fn Editor.end_run(edit self) {
+  claim @run is none and @undoable() == (old self).undoable() and @timetable == old @timetable
+
   @end_number()
   if @run.take() is some(run) and run.start != @timetable {
     @past.push(Version { timetable: run.start, cursor: @cursor })
@@ -93,6 +124,14 @@ pub fn Editor.set(edit self, minutes: Minute) {
 
 // This is an edit of its own, and never part of a run.
 pub fn Editor.change_to(edit self, take timetable: Timetable) {
+  claim @run is none and @timetable == old timetable and @previous == old @timetable
+  claim @undoable()
+    == if @timetable == old @timetable {
+      (old self).undoable()
+    } else {
+      (old self).undoable() + [old @timetable]
+    }
+
   @end_run()
   @previous = @timetable
   if timetable == @timetable { return }
@@ -101,6 +140,14 @@ pub fn Editor.change_to(edit self, take timetable: Timetable) {
 
 // Also moves the cursor to the number that's put back.
 pub fn Editor.undo(edit self) {
+  // It goes back by just one edit, and loses none of the earlier ones.
+  claim @run is none
+  claim if (old self).undoable().is_empty() {
+    @timetable == old @timetable and @undoable().is_empty()
+  } else {
+    @undoable() + [@timetable] == (old self).undoable()
+  }
+
   @end_run()
   version = @past.pop() else return
   @previous = replace(edit @timetable, version.timetable)
