@@ -49,7 +49,13 @@ fn win_first_and_last() {
   // A real pause ends that number, and the next two digits still make one.
   _ = tasks.sleep(2s)
   game.press("10", "Ada gets to work 55 min sooner.")
-  game.press("k41", "★ Everyone makes it, in a record 38 min!")
+
+  // Taps are one edit, even with a real pause between them.
+  game.press("k]]", "Market :40 ▸ Mill")
+  _ = tasks.sleep(2s)
+  game.press("+", "Ada gets home 49 min sooner.")
+  game.press("u", "Market :30 ▸ Mill")
+  game.press("41", "★ Everyone makes it, in a record 38 min!")
 
   var second = Sitting()
   second.press("", "is in use by another game")
