@@ -17,7 +17,9 @@ It needs a terminal of at least 80 by 24. To win the first level, press Enter, D
 | Enter | go on to the next level, after a win |
 | `m`, `?`, Esc, `q` | map, help, levels, quit |
 
-Two digits make one number only if the second comes less than 1.5 seconds after the first. A later digit begins a new number, with its own undo.
+A run of changes to one number is one edit: the news tells what all of it did, and one `u` takes it back. It ends when you move to another number, press `u`, `r`, `b` or `s`, or open a level.
+
+Two digits make one number only if the second comes less than 1.5 seconds after the first. A digit that comes 1.5 seconds or more after your last change begins a new number and a new run, with its own undo.
 
 A trip reads like `08:00-08:25  53 late  ☂59  +59`: when they set off and when they're due, how they did, their minutes in the rain, and what your last edit did to their arrival.
 
@@ -40,6 +42,7 @@ These hold for every level and timetable, for calls that return.
 - A resident who's ready for a bus is in the rain until it comes, and aboard from then on. A ride counts as held just those minutes aboard before it leaves, and the waits at the stops that it passes.
 - A trip's minutes in the rain are all those that aren't spent aboard, on a footpath or changing from one bus to another. Each minute is counted just once: as rain, as held aboard, or as changing, driving or walking.
 - Given the timetables before and after an edit, the news picks a trip that gained the most and one that lost the most, among all the residents. It picks none only if no arrival changed.
+- A tap or a digit carries on the run, or begins one if there's none or the digit comes after a pause. During a run, the timetable that's kept for comparing is the one from before it. Undo goes back by exactly one run or other edit, and loses no earlier one. A run that's back where it began leaves nothing to undo. Which keys end a run is only tested.
 - Holding a bus delays the rest of its run by just that much, and nothing before it.
 - A route is charged enough buses to run it, and no fewer would do.
 - The timetable being edited earns an award exactly when everyone has a way to be on time in both directions, and the routes' buses add up to no more than you're given. It's a star exactly when the trips also take no more minutes in all than on the level's stored timetable.
@@ -52,10 +55,10 @@ The proofs stop at these answers. Putting them into words, onto the screen and i
 - The screen. Every word of the title bar, the timetable, the table of residents, the followed trip and the news is compared with a model, after random edits and random keys. The model is given where and when each leg begins and ends, and works out the rest from the timetable. The title for beating a record is tried on a level with a slower stored timetable, since no timetable is known to beat a real one.
 - That nothing is cut off. Every trip of every level is followed at 80 columns and each height from 24 to 45, as are the longest journeys that a search found. Random timetables are tried at random sizes up to 120 by 50, and the dialogs at 80 by 24. The widest row fills all 80 columns, so a new level could overflow it, with a change onto a ride that's held at two stops.
 - What each key in the table above does, and that it changes nothing else.
-- Editing and undo, and which timetable an edit is compared with, against a model. `r`, `s` and the map have just examples.
+- Editing and undo, and which timetable an edit is compared with, against a model. On the first three levels, so are where each run ends, its news and its undo, with random keys and pauses. The numbers that `r` and `s` give, and the map, have just examples.
 - That `b` and the list of levels give the first of the quickest wins that the title bar showed, after random keys on the first three levels.
 - Saving. Random games are saved and restored. The whole program is run on a simulated disk that's slow, full or failing at random, and is then killed, interrupted or has its power cut. It has to come back with a state that it had, and to have said "Not saved" if that's over a second old. Damaged saves, two games at once, changed levels and a game that's left alone have examples. The built program is ended by `q`, Ctrl-C, SIGTERM, SIGKILL and a closed terminal.
-- That a number typed after a pause or any other key is an edit of its own, and that the game waits unchanged while the terminal is too small, with random keys and pauses.
+- That a number typed after any other key is the one that you get, that after a pause it's an edit of its own, and that the game waits unchanged while the terminal is too small, with random keys and pauses.
 - Every level is won by a stored timetable, which the tests also type in from the keyboard. Its total is the best that a search found, and isn't proved to be the least.
 - Arrival times match a separate minute-by-minute model of the town, and shifting the whole timetable past the top of the hour changes no journey's length. On each leg, a resident takes the first bus that they can.
 
