@@ -61,7 +61,7 @@ pub fn Editor.move(edit self, rows: Int = 0, stops: Int = 0) {
 
 // A departure goes around the clock, and a wait stops at 0 and at 59.
 pub fn Editor.nudge(edit self, minutes: Int, now: Duration) {
-  claim carries_on(old self, self)
+  claim carries_on(old self, self) and @run?.changed_at == now
 
   wanted = @value() + minutes
   @set_in_run(if @cursor.stop == 0 { minute_of(wanted) } else { wanted.clamp(0, hour - 1) }, now)
@@ -70,6 +70,8 @@ pub fn Editor.nudge(edit self, minutes: Int, now: Duration) {
 // A digit takes effect at once. A second replaces it with the two together, unless it comes after
 // a pause or that would be 60 or more.
 pub fn Editor.type_digit(edit self, digit: Minute, now: Duration) {
+  claim @run?.changed_at == now
+
   // One undo has to take back a number that's typed after a pause, and no more.
   claim if (old @run) is some(earlier) and now - earlier.changed_at >= 1500ms {
     @run is some(run)
