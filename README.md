@@ -36,20 +36,24 @@ The game saves itself as you play: each level's timetable and best, and which le
 The game won't start on a save that's damaged or in use, or that it can't read or make. If it can't write during play, the title bar says "Not saved", and `q` tries again before it asks.
 
 ## What's proved
-These hold for every level and timetable, for calls that return.
-- Each resident's trip to work and home can really be made on the timetable's buses and the level's footpaths, with the whole time for each change and walk, at any minute of the hour. No other way arrives sooner, and none arrives as soon with fewer legs. The planner finds a journey if there is any.
+These hold for every level and timetable, though they don't rule out a crash.
+- Each resident's trip to work and home can really be made on the timetable's buses and the level's footpaths, with the whole time for each change and walk, at any minute of the hour. No other way arrives sooner, and none arrives as soon with fewer legs. If there's any way, one is found.
 - Every ride in a trip has its own route's line and times, out or back, including when its bus comes to the stop.
-- A resident who's ready for a bus is in the rain until it comes, and aboard from then on. A ride counts as held just those minutes aboard before it leaves, and the waits at the stops that it passes.
-- A trip's minutes in the rain are all those that aren't spent aboard, on a footpath or changing from one bus to another. Each minute is counted just once: as rain, as held aboard, or as changing, driving or walking.
-- Given the timetables before and after an edit, the news picks a trip that gained the most and one that lost the most, among all the residents. It picks none only if no arrival changed.
-- A tap or a digit carries on the run, or begins one if there's none or the digit comes after a pause. During a run, the timetable that's kept for comparing is the one from before it. Undo goes back by exactly one run or other edit, and loses no earlier one. A run that's back where it began leaves nothing to undo. Which keys end a run is only tested.
-- Holding a bus delays the rest of its run by just that much, and nothing before it.
+- A resident who's ready for a bus is in the rain until it comes, and aboard from then on. They're held while they sit on it before it leaves, and while it waits at stops on the way.
+- Each minute of a trip is counted just once: as rain, as held aboard, or as changing, driving or walking.
+- Comparing two timetables, the news picks a trip that gained the most and one that lost the most, among all the residents. It picks none only if no arrival changed.
+- Taps and digits in a row make one run, except that a digit after a pause begins a new one. During a run, the timetable that's kept for comparing is the one from before it.
+- Undo takes back exactly the latest run or other edit, and leaves the earlier ones to undo. A run that's back where it began leaves nothing to undo.
+- Holding a bus delays the rest of its route, in that direction, by just that much, and nothing before it.
 - A route is charged enough buses to run it, and no fewer would do.
-- The timetable being edited earns an award exactly when everyone has a way to be on time in both directions, and the routes' buses add up to no more than you're given. It's a star exactly when the trips also take no more minutes in all than on the level's stored timetable.
-- A level's best always wins it, even one that came from a save. Once a sitting has begun, nothing takes a best away or makes it slower. An edit replaces it exactly when the new timetable wins, and is the first win or takes fewer minutes.
-- The numbers that are taken from a timetable for saving give the same timetable when they're put back on the same routes.
+- A timetable wins exactly when everyone has a way to be on time in both directions, and its routes need no more buses than you're given. A win earns a star exactly when its trips take no more minutes in all than the level's record.
+- A level's best always wins it. Until you quit, nothing takes a best away or makes it slower. An edit replaces it exactly when the new timetable wins, and is the first win or takes fewer minutes.
+- Turning a timetable into numbers for the save, and back, gives the same timetable.
 
-The proofs stop at these answers. Putting them into words, onto the screen and into the save file is only tested.
+Three jobs around these rules are only tested:
+- **The keys:** what number each one gives, which ones end a run, and that `r`, `b` and `s` are each one edit.
+- **The screen:** putting these answers into words, and showing the right ones.
+- **Saving:** that your timetables and bests are written, and are still there the next time you play.
 
 ## What's only tested
 - The screen. Every word of the title bar, the timetable, the table of residents, the followed trip and the news is compared with a model, after random edits and random keys. The model is given where and when each leg begins and ends, and works out the rest from the timetable. The title for beating a record is tried on a level with a slower stored timetable, since no timetable is known to beat a real one.
