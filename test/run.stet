@@ -1,48 +1,14 @@
 // Plays the first level and the largest in the built program, PROGRAM, on a terminal of its own,
 // and ends the game in each way that it should be saved by.
 import exec
-import net
-import settings
 import tasks
-import extra/tui
-
-// `screen` is a terminal emulator.
-type Sitting { child: exec.Child, terminal: net.ConnId, screen: tui.Pane }
+import ./sitting { Sitting, program }
 
 // The save goes in the folder that this script starts in, and not with the user's own.
-fn Sitting.new() -> Sitting {
-  program = settings.text("PROGRAM") else panic("PROGRAM isn't set")
-  options = exec.Start {
-    input: :terminal,
-    output: :terminal,
-    error: :terminal,
-    rows: 24,
-    columns: 80,
-    input_permit: exec.any_input(),
-  }
-
-  :started(child) = exec.start("{program} --save game", options) else panic("it didn't start")
-  terminal = Exec.stream(child, :input) else panic("it has no terminal")
-  Sitting { child, terminal, screen: tui.Pane.new(80, 24, 0) }
-}
-
-// Types the keys, and plays the program's output on the screen until that shows `text`.
-fn Sitting.press(edit self, keys: Str, text: Str) {
-  @terminal.add(keys.bytes)
-  while not @screen.frame(0).text().contains(text) {
-    output = tasks.limit_waits(10s, () => @terminal.next()) catch _ { none }
-    _ = @screen.push(output else panic("it didn't show {text}, but {@screen.frame(0).text()}"))
-  }
-}
-
-fn Sitting.expect_exit(self, code: Int) {
-  // Read to the end, since it can't end while the terminal's buffer is full.
-  while tasks.limit_waits(10s, () => @terminal.next()) is not none {}
-  if exec.wait_for_end(@child) != :exited(code) { panic("it didn't exit with {code}") }
-}
+fn start() -> Sitting { Sitting("{program()} --save game") }
 
 fn win_first_and_last() {
-  var game = Sitting()
+  var game = start()
   game.press("", "Ada changes at Market")
   game.press("\rjj5", "Blue  Market :05")
 
@@ -57,7 +23,7 @@ fn win_first_and_last() {
   game.press("u", "Market :30 ▸ Mill")
   game.press("41", "★ Everyone makes it, in a record 38 min!")
 
-  var second = Sitting()
+  var second = start()
   second.press("", "is in use by another game")
   second.expect_exit(1)
 
@@ -70,7 +36,7 @@ fn win_first_and_last() {
 
 // Checks when Red leaves Church on the last level.
 fn resume(departs: Int) -> Sitting {
-  var game = Sitting()
+  var game = start()
   game.press("", "Four routes, five buses")
   game.press("\r", "Red   Church :{departs}")
   game
