@@ -6,3 +6,7 @@ limits src/main.stet
   // `--save` may name a file in any folder, and there's no way to list just the lock beside it.
   may edit anything
   only src/save_file may use files
+
+// This script writes a file to say that it was skipped.
+limits test/slow_disk.stet
+  only test/slow_disk may use files
