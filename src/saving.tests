@@ -13,7 +13,8 @@ const up = "\x1b[A"
 const down = "\x1b[B"
 const escape = "\x1b"
 const ctrl_c = "\x03"
-const usual_save = "/home/ada/.local/state/connection/save.json"
+const usual_folder = "/home/ada/.local/state/connection"
+const usual_save = "{usual_folder}/save.json"
 
 fn at_home(scene: fn()) {
   scenarios.run(main.main, autostart: false, settings: ["HOME=/home/ada"], scene)
@@ -291,6 +292,37 @@ test "a slow disk holds up no key, and the game says Not saved until it has caug
   })
 }
 
+test "numbers are typed as usual while the disk is slow or hung, and are saved in the end" {
+  at_home(() => {
+    game = start_at(1)
+    press(game, "\r{down}{down}", "Red Mill :00")
+    set_disk_fault(each<DiskFault>(:slow(2s), :stalled(usual_folder)))
+    for (key, shown) in [
+      ("1", "Blue Market :01"),
+      ("0", "Blue Market :10"),
+      (up, "Blue Market :10"),
+      ("4", "Market :04 ▸ Mill"),
+      ("1", "Market :41 ▸ Mill"),
+    ] {
+      game.type_text(key)
+      wait(200ms)
+      expect screen(game).contains(shown)
+    }
+
+    expect_shown(game, [
+      "Not saved ★ Everyone makes it, in a record 38 min!",
+      "Ada gets home 49 min sooner.",
+    ])
+    set_disk_fault(:ok)
+    expect becomes_true(5s, () => not screen(game).contains("Not saved"))
+    game.type_text("q")
+    expect game.wait_for_exit(1s) == 0
+    next = start_at(1)
+    press(next, "\r", "★ Everyone makes it, in a record 38 min!")
+    expect_shown(next, ["Blue Market :10", "Market :41 ▸ Mill"])
+  })
+}
+
 test "q asks if the disk keeps it waiting, and the game still finishes the write" {
   at_home(() => {
     game = start_at(1)
@@ -305,10 +337,42 @@ test "q asks if the disk keeps it waiting, and the game still finishes the write
   })
 }
 
-const disks: List<DiskFault> = [:ok, :ok, :slow(150ms), :slow(400ms), :slow(2s), :full, :error]
+// `slow` delays just the syncs, and `stalled` holds up every call until the disk changes.
+const disks: List<DiskFault> = [
+  :ok,
+  :ok,
+  :slow(150ms),
+  :slow(400ms),
+  :slow(2s),
+  :stalled(usual_folder),
+  :full,
+  :error,
+]
 
 type DiskIndex = Size where it < disks.size
 type Tenths = Int where 1 <= it <= 12
+
+const playing_keys: List<Text> = [up, down, "+", "]", "0", "1", "4", "u", "r", "s", "b", "\t", "m"]
+
+type PlayingKey = Size where it < playing_keys.size
+
+test "whatever the disk does, each key at once shows what it does in a game with no disk" (
+  steps: [(DiskIndex, PlayingKey, Tenths); 8],
+) {
+  set_time_limit(120s)
+  at_home(() => {
+    (game, twin) = (start_at(1), start_at(1, "--no-save"))
+    for player in [game, twin] { press(player, "\r", "Red Mill :00") }
+    for (disk, key, tenths) in steps {
+      set_disk_fault(disks[disk], optional: true)
+      for player in [game, twin] { player.type_text(playing_keys[key]) }
+      wait(100ms)
+      expect screen(game).replace(" Not saved", "") == screen(twin)
+      wait(200ms * tenths)
+    }
+  })
+}
+
 type Stop = kill | power_cut | ctrl_c | sigterm
 
 test "however the disk does and the game ends, only the last second is lost without a warning" (
