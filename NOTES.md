@@ -18,6 +18,7 @@
 12. A level's best never gets worse by anything that you do in the game, and its mark and minutes are always those of the timetable that `b` brings back.
 13. One `u` after a run of changes gives exactly the timetable from before it, and every earlier edit can still be undone.
 14. During a run, the news and each trip's last number are true of the whole run.
+15. However slow the disk is, each key shows at once, and gives what it would on a fast one.
 
 ## Other rules
 - A level's target is that every resident gets to work and home again by their own deadlines, with no more buses than the level gives.
@@ -43,7 +44,7 @@
 - `q` tries to save, and asks first only if that fails or takes more than 5 seconds. With `--no-save`, it asks if you've edited anything. Ctrl-C never asks.
 - In a terminal that's too small, the game just asks for a larger one, says "Not saved" if that's so, and waits. No key does anything but quit.
 - The save holds each level's timetable and best, and which level is open, but not undo, the news, the cursor or the followed trip. The game starts at that level's briefing, or at level 1's if the save is missing or empty.
-- Each change is saved within a second, and before the game ends or is suspended. Saving doesn't hold up the keys, and a game that's left alone writes nothing.
+- Each change is saved within a second, and before the game ends or is suspended. A game that's left alone writes nothing.
 - Marks and minutes are worked out afresh from the saved best. If a later version changes a level, a best that no longer wins is dropped, and so is a timetable that no longer fits. A saved timetable that now wins counts toward the best.
 - Levels are saved by their number. A timetable fits if it has as many routes as its level, each with as many stops.
 - The game refuses to start, with exit code 1, if the save can't be read or made, isn't whole and valid, or is in use by a running game, even through a symbolic link. It leaves the file as it was. It makes the folders for the usual save, but not for `--save`.

@@ -4,6 +4,7 @@ stet 55 sha384:26ddffcae810c9e652173bd82c143449b901fbec22662ef3d37be99e9c436ea6b
 limits src/main.stet
   may run nothing
   // `--save` may name a file in any folder, and there's no way to list just the lock beside it.
+  // Under any narrower limit, a slow rename would also hold up the keys.
   may edit anything
   only src/save_file may use files
 

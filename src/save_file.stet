@@ -1,4 +1,5 @@
 // The file that holds a player's progress. Only one game at a time may use it.
+import cores
 import file_details
 import io
 import json
@@ -81,4 +82,9 @@ fn read(path: Path) -> Progress? {
 }
 
 // Whatever goes wrong, the file is left with the old progress or the new.
-pub fn SaveFile.write(self, progress: Progress) { io.save(@path, json.encode(progress)) }
+pub fn SaveFile.write(self, progress: Progress) {
+  // A plain call on a file holds up every task, including the one that reads the keys.
+  cores.without_blocking(() => io.save(@path, json.encode(progress))) catch cores.Interrupted(_) {
+    fail io.error(@path, :canceled)
+  }
+}

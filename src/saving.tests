@@ -318,8 +318,8 @@ test "numbers are typed as usual while the disk is slow or hung, and are saved i
     game.type_text("q")
     expect game.wait_for_exit(1s) == 0
     next = start_at(1)
-    press(next, "\r", "★ Everyone makes it, in a record 38 min!")
-    expect_shown(next, ["Blue Market :10", "Market :41 ▸ Mill"])
+    press(next, "\r", "Blue Market :10")
+    expect_shown(next, ["Market :41 ▸ Mill", "★ Everyone makes it, in a record 38 min!"])
   })
 }
 
@@ -399,8 +399,10 @@ test "however the disk does and the game ends, only the last second is lost with
       :sigterm => game.signal(:term)
     }
 
+    // After Ctrl-C, the game waits for as long as the disk is hung.
     _ = game.wait_for_exit(1m)
     set_disk_fault(:ok)
+    expect game.wait_for_exit(1s) is not none
     next = start_at(1)
     press(next, "\r", "Red Mill :0")
     kept = List
