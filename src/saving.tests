@@ -13,6 +13,7 @@ const up = "\x1b[A"
 const down = "\x1b[B"
 const escape = "\x1b"
 const ctrl_c = "\x03"
+const ctrl_z = "\x1a"
 const usual_folder = "/home/ada/.local/state/connection"
 const usual_save = "{usual_folder}/save.json"
 
@@ -416,16 +417,95 @@ test "however the disk does and the game ends, only the last second is lost with
   })
 }
 
+// That's all that Ctrl-Z does here, since a simulated game goes on as if `fg` came at once.
+fn has_left_board(game: HostProcess) -> Bool { game.terminal_output().contains("\x1b[?1049l") }
+
 test "a change is saved before Ctrl-Z suspends the game" {
   at_home(() => {
     game = start_at(1)
     set_disk_fault(:slow(200ms))
-    game.type_text("\r5\x1a")
-
-    // It's about to stop once it has left the terminal's alternate screen.
-    expect becomes_true(2s, () => game.terminal_output().contains("\x1b[?1049l"))
+    game.type_text("\r5{ctrl_z}")
+    expect becomes_true(2s, () => has_left_board(game))
     power_loss()
     set_disk_fault(:ok)
     press(start_at(1), "\r", "Red Mill :05")
+  })
+}
+
+// The lines that a game that has ended has left on its terminal.
+fn lines_left(game: HostProcess) -> List<Text> {
+  screen(game).lines().filter(line => not line.is_empty()).map(line => Text(line))
+}
+
+const waiting_line = "connection: Not saved yet, since the disk is slow."
+const given_up_line = "connection: Not saved: the disk took too long."
+const saved_line = "connection: Everything is saved now."
+
+// Presses + twice, and returns 0.2 seconds after the first.
+fn two_slow_changes(sync: Duration) -> HostProcess {
+  game = start_at(1)
+  press(game, "\r", "Red Mill :00")
+  set_disk_fault(:slow(sync))
+  for _ in 0..2 {
+    game.type_text("+")
+    wait(100ms)
+  }
+
+  game
+}
+
+fn expect_saved_departure(minute: Int) {
+  set_disk_fault(:ok)
+  press(start_at(1), "\r", "Red Mill :{minute.zero_pad(2)}")
+}
+
+test "Ctrl-Z says Not saved while it waits for the disk, and as it suspends the game" {
+  at_home(() => {
+    game = two_slow_changes(3s)
+    game.type_text(ctrl_z)
+    wait(750ms)
+    expect screen(game).starts_with("1. The 8 O'Clock Not saved")
+    wait(4s)
+    expect not has_left_board(game)
+    wait(500ms)
+    expect has_left_board(game) and game.terminal_output().contains(waiting_line)
+    expect screen(game).starts_with("1. The 8 O'Clock Not saved")
+    expect becomes_true(8s, () => not screen(game).contains("Not saved"))
+    game.type_text("q")
+    expect game.wait_for_exit(1s) == 0 and lines_left(game) == [waiting_line, saved_line]
+    expect_saved_departure(2)
+  })
+}
+
+test "SIGTERM waits five seconds for the disk, and says Not saved and nothing else" {
+  at_home(() => {
+    game = two_slow_changes(3s)
+    game.signal(:term)
+    wait(750ms)
+    expect lines_left(game) == [waiting_line]
+    expect game.wait_for_exit(4s) is none and game.wait_for_exit(500ms) == 143
+    expect lines_left(game) == [waiting_line, given_up_line]
+  })
+}
+
+test "Ctrl-C says Not saved while it waits for the disk, and then takes that back" {
+  at_home(() => {
+    game = two_slow_changes(3s)
+    game.type_text(ctrl_c)
+    wait(750ms)
+    expect lines_left(game) == [waiting_line]
+    expect game.wait_for_exit(12s) == 130 and lines_left(game) == [waiting_line, saved_line]
+    expect_saved_departure(2)
+  })
+}
+
+test "q says Not saved while it waits for the disk" {
+  at_home(() => {
+    game = two_slow_changes(1s)
+    game.type_text("q")
+    wait(750ms)
+    expect screen(game).starts_with("1. The 8 O'Clock Not saved")
+    expect game.wait_for_exit(4s) == 0 and lines_left(game).is_empty()
+    expect_saved_departure(2)
   })
 }
