@@ -21,8 +21,8 @@ fn at_home(scene: fn()) {
   scenarios.run(main.main, autostart: false, settings: ["HOME=/home/ada"], scene)
 }
 
-fn screen(game: HostProcess) -> Text {
-  var pane = tui.Pane.new(80, 24, 0)
+fn screen(game: HostProcess, columns: tui.Dimension = 80) -> Text {
+  var pane = tui.Pane.new(columns, 24, 0)
   _ = pane.push(game.terminal_output().bytes)
   pane.frame(0).text().lines().map(line => words_of(line)).join("\n")
 }
@@ -432,9 +432,9 @@ test "a change is saved before Ctrl-Z suspends the game" {
   })
 }
 
-// The lines that a game that has ended has left on its terminal.
+// The lines that a game that has ended has left on its terminal, which is wide enough to wrap none.
 fn lines_left(game: HostProcess) -> List<Text> {
-  screen(game).lines().filter(line => not line.is_empty()).map(line => Text(line))
+  screen(game, columns: 200).lines().filter(line => not line.is_empty()).map(line => Text(line))
 }
 
 const waiting_line = "connection: Not saved yet, since the disk is slow."
@@ -507,5 +507,66 @@ test "q says Not saved while it waits for the disk" {
     expect screen(game).starts_with("1. The 8 O'Clock Not saved")
     expect game.wait_for_exit(4s) == 0 and lines_left(game).is_empty()
     expect_saved_departure(2)
+  })
+}
+
+type Leave = q | y | ctrl_c | ctrl_z | sigterm | sigint | hangup | end_of_input
+
+fn leave(game: HostProcess, way: Leave) {
+  match way {
+    :q => game.type_text("q")
+    :y => game.type_text("y")
+    :ctrl_c => game.type_text(ctrl_c)
+    :ctrl_z => game.type_text(ctrl_z)
+    :sigterm => game.signal(:term)
+    :sigint => game.signal(:int)
+    :hangup => game.signal(:hup)
+    :end_of_input => game.close_input()
+  }
+}
+
+// Some are before the notice is due, and some are after the game has stopped waiting.
+const gaps = [100ms, 300ms, 800ms, 2s, 4s, 6s]
+
+type Gap = Size where it < gaps.size
+
+test "however a game is left, and left again, it warns of what it may lose and of nothing else" (
+  disk: DiskIndex,
+  steps: [(Leave, Gap); 3],
+) {
+  set_time_limit(120s)
+  at_home(() => {
+    game = start_at(1)
+    press(game, "\r", "Red Mill :00")
+    set_disk_fault(disks[disk], optional: true)
+    game.type_text("+")
+    wait(100ms)
+
+    var age = 100ms
+    for (way, gap) in steps[..each(1..=3)] {
+      if game.exit_code() is none { leave(game, way) }
+      wait(gaps[gap])
+      age += gaps[gap]
+    }
+
+    (exit_code, is_warned) = (game.exit_code(), screen(game).contains("Not saved"))
+    if exit_code is none { game.signal(:kill) }
+    set_disk_fault(:ok)
+    next = start_at(1)
+    press(next, "\r", "Red Mill :0")
+    is_lost = not screen(next).contains("Red Mill :01")
+    if exit_code is none {
+      if is_lost and age >= 1s { expect is_warned }
+      return
+    }
+
+    lines = lines_left(game)
+    expect lines.all(line => line.starts_with("connection: "))
+    ends_with_warning = lines.last() is some(line) and line.contains("Not saved")
+    if is_lost { expect ends_with_warning }
+
+    // None of these disks takes five seconds over one write.
+    if disks[disk] is :ok | :slow(_) { expect not is_lost and not ends_with_warning }
+    if disks[disk] is :ok { expect lines.is_empty() }
   })
 }

@@ -1,4 +1,5 @@
 // What the screen shows, and what each key does.
+import tasks
 import extra/term_ui as ui
 import extra/tui { Style }
 import ./autosave { Autosave }
@@ -25,6 +26,9 @@ pub data App { game: Game = Game(), dialog: Dialog? = :briefing }
 // This runs again after every key, so it changes the state only inside a handler. Journeys are
 // planned afresh each time, so they can't be out of date.
 pub fn show(edit app: App) {
+  // Nothing is drawn while a view waits, so it couldn't say "Not saved".
+  claim never uses tasks except [tasks.Notify.wake_all]
+
   var fits = false
   ui.with_size((columns, rows) => {
     fits = columns >= min_columns and rows >= min_rows
