@@ -14,7 +14,7 @@
 8. Nothing is cut off on a terminal of 80 by 24 or larger.
 9. A number that you type after a pause is the number that you get, and one undo takes it back.
 10. Nobody stands in the rain while their bus is held at their stop, and every minute of a trip is counted just once.
-11. However the game ends, it next opens with a whole state that you really had. Unless it said "Not saved", only your last second can be missing.
+11. However the game ends, even while it's suspended or waiting for the disk, it next opens with a whole state that you really had. Unless it said "Not saved", only your last second can be missing.
 12. A level's best never gets worse by anything that you do in the game, and its mark and minutes are always those of the timetable that `b` brings back.
 13. One `u` after a run of changes gives exactly the timetable from before it, and every earlier edit can still be undone.
 14. During a run, the news and each trip's last number are true of the whole run.
@@ -42,11 +42,14 @@
 - An edit that changes nothing, such as a run that has come back to where it began, leaves nothing to undo, and its news is that nobody arrives any sooner or later. The run can go on from there.
 - The news names only the trip that gained the most and the one that lost the most, and the first in the table if several tie. It puts a loss down to the rain if that grew, or else to a held bus if that did.
 - `q` tries to save, and asks first only if that fails or takes more than 5 seconds. With `--no-save`, it asks if you've edited anything. Ctrl-C never asks.
+- `q` and Ctrl-Z wait up to 5 seconds for the disk, with the board and its notice still live. On a fast disk the game would be gone, so keys that come meanwhile are dropped, apart from Ctrl-C, a `y` after `q`, and the keys of a box that's already asking.
+- After `y` or Ctrl-C, the game waits for the disk for as long as it takes. A signal ends that wait, but not until 5 seconds after the game began to end, and it ends by that signal. Another Ctrl-C in those 5 seconds does nothing.
 - In a terminal that's too small, the game just asks for a larger one, says "Not saved" if that's so, and waits. No key does anything but quit.
 - The save holds each level's timetable and best, and which level is open, but not undo, the news, the cursor or the followed trip. The game starts at that level's briefing, or at level 1's if the save is missing or empty.
-- Each change is saved within a second, and before the game ends or is suspended. A game that's left alone writes nothing.
+- Unless the disk is slow or failing, each change is saved within a second, and before the game ends or is suspended. A game that's left alone writes nothing.
 - Marks and minutes are worked out afresh from the saved best. If a later version changes a level, a best that no longer wins is dropped, and so is a timetable that no longer fits. A saved timetable that now wins counts toward the best.
 - Levels are saved by their number. A timetable fits if it has as many routes as its level, each with as many stops.
 - The game refuses to start, with exit code 1, if the save can't be read or made, isn't whole and valid, or is in use by a running game, even through a symbolic link. It leaves the file as it was. It makes the folders for the usual save, but not for `--save`.
-- If a write fails, play goes on, and the title bar says "Not saved" until one succeeds. It says so too while a slow disk keeps a change waiting for most of a second. The game tries again at each change, on `q` and as it ends, and says on standard error if that last try fails.
+- If a write fails, play goes on, and the title bar says "Not saved" until one succeeds. It says so too while a slow disk keeps a change waiting for most of a second. The game tries again at each change, on `q`, on Ctrl-Z and as it ends.
+- The board goes away with a change unsaved only if a line on standard error says "Not saved", whether the game is ending or being suspended. If the write then succeeds, a later line says "Everything is saved now." A game that's saved in time writes nothing there.
 - The game touches no files but its save, a lock beside it, and a temporary file while it writes. If there's no save yet, it makes an empty one at the start and removes it again, to see that it can.

@@ -1,11 +1,12 @@
 // Saves the game from a task of its own, so that no key has to wait for the disk.
 import io
+import sockets
 import tasks
 import ./progress { Progress }
 import ./save_file { SaveFile }
 
-// How long quitting waits for the disk.
-const patience = 5s
+// How long `q`, Ctrl-Z and a signal wait for the disk.
+pub const patience = 5s
 
 // A change that has waited this long counts as not saved, so that the screen can say so before it's
 // a second old.
@@ -27,6 +28,8 @@ pub port type Outbox {
   writing_since: MonotonicTime? = none,
   // Why the last write failed.
   failure: io.Error? = none,
+  // Whether the last line on standard error says "Not saved".
+  has_warned: Bool = false,
 }
 
 // `start` is what the game opened with, which needn't be written.
@@ -42,20 +45,37 @@ pub fn Outbox.offer(edit self, progress: Progress) {
 pub fn Outbox.status(self) -> Status {
   if @latest is none { return :off }
   if @failure is not none { return :not_saved }
-  oldest = @writing_since else @waiting_since else return :saved
-  if Clock.monotonic() - oldest < overdue { :saving } else { :not_saved }
+  due = @due() else return :saved
+  if Clock.monotonic() < due { :saving } else { :not_saved }
 }
 
-pub fn Outbox.last_failure(self) -> io.Error? { @failure }
+// When the oldest change that's on its way to the disk becomes overdue.
+internal fn Outbox.due(self) -> MonotonicTime? {
+  oldest = try (@writing_since else @waiting_since)
+  oldest + overdue
+}
 
-pub fn Outbox.is_busy(self) -> Bool { @waiting_since is not none or @writing_since is not none }
+pub fn Outbox.is_busy(self) -> Bool { @due() is not none }
+
+// Says on standard error if anything isn't saved, for when there's no title bar to say so.
+pub fn Outbox.warn(edit self) {
+  if @is_busy() {
+    Log.line("connection: Not saved yet, since the disk is slow.")
+  } else {
+    failure = @failure else return
+    Log.line("connection: Not saved: {failure}")
+  }
+
+  @has_warned = true
+}
 
 fn Outbox.ask_for_write(edit self) {
   @waiting_since = @waiting_since else Clock.monotonic()
   changed.wake_all()
 }
 
-internal fn Outbox.retry(edit self) {
+// Tries again if the last write failed.
+pub fn Outbox.retry(edit self) {
   if @failure is not none { @ask_for_write() }
 }
 
@@ -66,24 +86,45 @@ internal fn Outbox.begin_write(edit self) -> Progress? {
 
 internal fn Outbox.end_write(edit self, take failure: io.Error?) {
   (@writing_since, @failure) = (none, failure)
+  if @has_warned and @status() is :saved {
+    Log.line("connection: Everything is saved now.")
+    @has_warned = false
+  }
+
   changed.wake_all()
 }
 
-// Tries again if the last write failed, waits for the disk, and says whether everything is saved.
-pub fn catch_up() -> Bool {
-  Autosave.retry()
-  _ = changed.wait_until(patience, () => not Autosave.is_busy())
-  Autosave.status() is :saved
+// Neither a signal that has come nor another Ctrl-C cuts this short.
+fn wait_for_disk(until: MonotonicTime) {
+  _ = sockets.ignore_signals([:int], () => tasks.uncanceled(forever, () => {
+    changed.wait_until(until - Clock.monotonic(), () => not Autosave.is_busy())
+  }))
 }
 
-// Writes each change while `play` runs, and then whatever is still waiting.
+// Makes a last try as the game ends, and waits only as long as it may without a warning.
+pub fn wait_quietly() {
+  Autosave.retry()
+  if Autosave.due() is some(due) { wait_for_disk(until: due) }
+}
+
+// Waits for the rest once the board is gone, and says how it went. After a signal, it gives up at
+// `deadline`.
+pub fn finish(deadline: MonotonicTime) {
+  if Autosave.is_busy() {
+    Autosave.warn()
+    wait_for_disk(until: deadline)
+    if not changed.wait_until(() => not Autosave.is_busy()) {
+      return Log.line("connection: Not saved: the disk took too long.")
+    }
+  }
+
+  Autosave.warn()
+}
+
+// Writes each change while `play` runs. A write that's under way when it returns is abandoned.
 pub fn while_saving<R: Owned>(file: SaveFile, play: fn() -> R) -> R {
   tasks.cancel_when(
-    () => {
-      result = play()
-      _ = changed.wait_until(() => not Autosave.is_busy())
-      result
-    },
+    play,
     () => while changed.wait_for_item(() => Autosave.begin_write()) is :ok(progress) {
       var failure: io.Error? = none
       file.write(progress) catch e { failure = e }

@@ -31,25 +31,11 @@ pub fn show(dialog: Dialog, edit game: Game) -> Dialog? {
 
       if dialog is :briefing | :help and ui.is_pressed(:enter, help: "play") { next = none }
       if ui.is_pressed(:escape) { next = none }
-      if ui.is_pressed(:char('q')) { next = ask_to_quit(game) }
       ui.key_help()
     })
   })
 
   next
-}
-
-// Quits at once if there's nothing to lose.
-pub fn ask_to_quit(game: Game) -> Dialog? {
-  would_lose_work = if Autosave.status() is :off {
-    game.attempts.any(attempt => attempt.editor.previous is not none)
-  } else {
-    not autosave.catch_up()
-  }
-
-  if would_lose_work { return :quitting }
-  ui.quit()
-  none
 }
 
 fn title(dialog: Dialog, game: Game) -> Text {

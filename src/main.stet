@@ -4,6 +4,7 @@
 import cli
 import io
 import screen_io { ScreenIo }
+import sockets
 import terminal
 import extra/term_ui as ui
 import ./autosave { Autosave, Outbox }
@@ -20,29 +21,44 @@ data Options {
 Options is cli.Cli { save as "--save FILE" }
 
 // How long the program has to finish after a signal such as SIGTERM.
-const time_to_stop = 5s
+const time_to_stop = autosave.patience + 1s
 
 // Returns the exit code.
-fn play(take game: Game) -> u8 {
-  var app = App { game }
-  (ending, received) = terminal.full_screen(time_to_stop, screen => with ScreenIo = screen.io() {
-    ending = ui.run(edit app, (edit draft, edit provider) => with ui.View = edit provider {
-      view.show(edit draft)
+fn play_and_finish(take game: Game) -> u8 {
+  var app = App { game }, left_at = Clock.monotonic()
+  exit_code = {
+    (ending, _) = terminal.full_screen(time_to_stop, screen => with ScreenIo = screen.io() {
+      ending = ui.run(edit app, (edit draft, edit provider) => with ui.View = edit provider {
+        view.show(edit draft)
+      })
+
+      left_at = Clock.monotonic()
+
+      // The keys are still ours here, so Ctrl-Z can't stop the game before it has warned.
+      autosave.wait_quietly()
+      ending
     })
 
-    // Signals are still being caught here, so a second one doesn't cut this short.
-    _ = as_cleanup(autosave.catch_up)
-    ending
-  }) catch e {
-    return io.report(1, "connection: can't use the terminal: {e}")
+    match ending {
+      :quit => u8(0)
+      :interrupted => 130  // as a shell reports Ctrl-C
+    }
+  } catch e {
+    io.report(1, "connection: can't use the terminal: {e}")
   }
+
+  autosave.finish(deadline: left_at + autosave.patience)
+  exit_code
+}
+
+// Signals are caught for longer than the board is up, since the disk may need longer.
+fn play(take game: Game) -> u8 {
+  (exit_code, received) =
+    sockets.until_signal([:term, :int, :hup, :quit], time_to_stop, () => { play_and_finish(game) })
 
   // If a signal stopped the program, it exits by that signal once main has returned.
   if received is some(signal) { Signals.exit_with_signal(signal) }
-  match ending {
-    :quit => 0
-    :interrupted => 130  // as a shell reports Ctrl-C
-  }
+  exit_code
 }
 
 fn main() -> u8 {
@@ -60,9 +76,5 @@ fn main() -> u8 {
   }
 
   game = if saved is some(progress) { Game.restore(progress) } else { Game() }
-  with Autosave = Outbox(game.progress()) {
-    exit_code = autosave.while_saving(file, () => play(game))
-    if Autosave.last_failure() is some(e) { Log.line("connection: Not saved: {e}") }
-    exit_code
-  }
+  with Autosave = Outbox(game.progress()) { autosave.while_saving(file, () => play(game)) }
 }

@@ -21,8 +21,8 @@ fn at_home(scene: fn()) {
   scenarios.run(main.main, autostart: false, settings: ["HOME=/home/ada"], scene)
 }
 
-fn screen(game: HostProcess, columns: tui.Dimension = 80) -> Text {
-  var pane = tui.Pane.new(columns, 24, 0)
+fn screen(game: HostProcess) -> Text {
+  var pane = tui.Pane.new(80, 24, 0)
   _ = pane.push(game.terminal_output().bytes)
   pane.frame(0).text().lines().map(line => words_of(line)).join("\n")
 }
@@ -417,7 +417,7 @@ test "however the disk does and the game ends, only the last second is lost with
   })
 }
 
-// That's all that Ctrl-Z does here, since a simulated game goes on as if `fg` came at once.
+// That's all that Ctrl-Z does here, since a simulated game goes on as if `fg` came soon after.
 fn has_left_board(game: HostProcess) -> Bool { game.terminal_output().contains("\x1b[?1049l") }
 
 test "a change is saved before Ctrl-Z suspends the game" {
@@ -432,9 +432,9 @@ test "a change is saved before Ctrl-Z suspends the game" {
   })
 }
 
-// The lines that a game that has ended has left on its terminal, which is wide enough to wrap none.
+// The lines on standard error, which a real terminal shows only once the board is gone.
 fn lines_left(game: HostProcess) -> List<Text> {
-  screen(game, columns: 200).lines().filter(line => not line.is_empty()).map(line => Text(line))
+  if has_left_board(game) { game.stderr().lines().map(line => Text(line)) } else { [] }
 }
 
 const waiting_line = "connection: Not saved yet, since the disk is slow."
@@ -468,8 +468,8 @@ test "Ctrl-Z says Not saved while it waits for the disk, and as it suspends the 
     wait(4s)
     expect not has_left_board(game)
     wait(500ms)
-    expect has_left_board(game) and game.terminal_output().contains(waiting_line)
-    expect screen(game).starts_with("1. The 8 O'Clock Not saved")
+    expect lines_left(game) == [waiting_line]
+    press(game, "", "1. The 8 O'Clock Not saved")
     expect becomes_true(8s, () => not screen(game).contains("Not saved"))
     game.type_text("q")
     expect game.wait_for_exit(1s) == 0 and lines_left(game) == [waiting_line, saved_line]
@@ -507,6 +507,58 @@ test "q says Not saved while it waits for the disk" {
     expect screen(game).starts_with("1. The 8 O'Clock Not saved")
     expect game.wait_for_exit(4s) == 0 and lines_left(game).is_empty()
     expect_saved_departure(2)
+  })
+}
+
+test "keys that come while q or Ctrl-Z waits for the disk change nothing" {
+  at_home(() => {
+    game = two_slow_changes(1s)
+    way = each("q", ctrl_z)
+    game.type_text(way)
+    for key in ["n", "+", "ls 41\r", "q", ctrl_z] {
+      game.type_text(key)
+      wait(200ms)
+      expect screen(game).contains("Red Mill :02")
+    }
+
+    expect becomes_true(4s, () => has_left_board(game))
+    if way == ctrl_z {
+      press(game, "", "Red Mill :02")
+      game.type_text("q")
+    }
+
+    expect game.wait_for_exit(1s) == 0
+    expect_saved_departure(2)
+  })
+}
+
+test "y may be typed ahead of the question, and Ctrl-C needn't wait for it" {
+  at_home(() => {
+    game = two_slow_changes(3s)
+    (key, exit_code) = each(("y", 0), (ctrl_c, 130))
+    press(game, "q{key}", waiting_line)
+    expect game.wait_for_exit(12s) == exit_code
+    expect_saved_departure(2)
+  })
+}
+
+test "n goes back to the board at once, even after another q" {
+  at_home(() => {
+    game = two_slow_changes(4s)
+    game.type_text("q")
+    wait(5s)
+    press(game, "", "Quit?")
+    press(game, "qn+", "Red Mill :03")
+    expect game.wait_for_exit(1m) is none and not screen(game).contains("Quit?")
+  })
+}
+
+test "Ctrl-Z on a full disk leaves word that the game isn't saved" {
+  at_home(() => {
+    game = start_at(1)
+    set_disk_fault(:full)
+    game.type_text("\r5{ctrl_z}")
+    expect becomes_true(1s, () => game.terminal_output().contains("connection: Not saved: "))
   })
 }
 
@@ -549,7 +601,9 @@ test "however a game is left, and left again, it warns of what it may lose and o
       age += gaps[gap]
     }
 
-    (exit_code, is_warned) = (game.exit_code(), screen(game).contains("Not saved"))
+    (exit_code, lines) = (game.exit_code(), lines_left(game))
+    ends_with_warning = lines.last() is some(line) and line.contains("Not saved")
+    is_warned = ends_with_warning or screen(game).contains("Not saved")
     if exit_code is none { game.signal(:kill) }
     set_disk_fault(:ok)
     next = start_at(1)
@@ -560,9 +614,7 @@ test "however a game is left, and left again, it warns of what it may lose and o
       return
     }
 
-    lines = lines_left(game)
     expect lines.all(line => line.starts_with("connection: "))
-    ends_with_warning = lines.last() is some(line) and line.contains("Not saved")
     if is_lost { expect ends_with_warning }
 
     // None of these disks takes five seconds over one write.

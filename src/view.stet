@@ -7,6 +7,7 @@ import ./dialog_view { Dialog }
 import ./fleet
 import ./game { Game }
 import ./journey_view
+import ./leaving_view { Leaving }
 import ./level { Award, Level }
 import ./map_view
 import ./news
@@ -21,13 +22,13 @@ const min_rows = 24
 // The title bar, three headings, the news and the keys.
 const fixed_rows = 6
 
-pub data App { game: Game = Game(), dialog: Dialog? = :briefing }
+pub data App { game: Game = Game(), dialog: Dialog? = :briefing, leaving: Leaving? = none }
 
 // This runs again after every key, so it changes the state only inside a handler. Journeys are
 // planned afresh each time, so they can't be out of date.
 pub fn show(edit app: App) {
-  // Nothing is drawn while a view waits, so it couldn't say "Not saved".
-  claim never uses tasks except [tasks.Notify.wake_all]
+  // Nothing is drawn while a view waits for another task, so it couldn't say "Not saved".
+  claim never uses tasks except [tasks.Notify.wake_all, tasks.is_canceled]
 
   var fits = false
   ui.with_size((columns, rows) => {
@@ -46,19 +47,17 @@ pub fn show(edit app: App) {
       app.game.change((edit editor, _) => editor.end_number())
     }
 
-    // Nothing can be written while the game is suspended.
-    if event is :key(:char('z'), :ctrl) { _ = autosave.catch_up() }
-    false
+    leaving_view.take_key(edit app, event)
   })
 
   // Until the game fits, all that the player can do is quit.
   if fits { handle_keys(edit app) }
-  if ui.is_pressed(:char('q')) { app.dialog = dialog_view.ask_to_quit(app.game) }
   if app.dialog is some(dialog) and (fits or dialog is :quitting) {
     app.dialog = dialog_view.show(dialog, edit app.game)
   }
 
   Autosave.offer(app.game.progress())
+  if app.leaving is not none and ui.every("leaving", 20ms) { leaving_view.leave_if_ready(edit app) }
 
   // Keep looking until the write is over, to show how it goes.
   if Autosave.is_busy() { _ = ui.every("saving", 100ms) }

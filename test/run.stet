@@ -1,5 +1,5 @@
 // Plays the first level and the largest in the built program, PROGRAM, on a terminal of its own,
-// and ends the game in each way that it should be saved by.
+// and ends the game in each way that it should be saved by. It suspends it too.
 import exec
 import tasks
 import ./sitting { Sitting, program }
@@ -42,10 +42,29 @@ fn resume(departs: Int) -> Sitting {
   game
 }
 
+// Types 5 for Blue at Market, and suspends the game.
+fn suspend_after_5(options: Str) -> Sitting {
+  var game = Sitting.in_shell("{program()} {options}")
+  game.press("", "Ada changes at Market")
+  game.press("\rjj5", "Blue  Market :05")
+  game.press("\x1a", "Stopped")
+  game
+}
+
+fn resume_or_kill_suspended() {
+  var resumed = suspend_after_5("--no-save")
+  resumed.press("fg\r10", "Blue  Market :10")
+
+  var killed = suspend_after_5("--no-save")
+  killed.press("kill %1; kill -CONT %1; sleep 1; echo gone $((1 + 1))\r", "gone 2")
+  if killed.text().contains("Timetable") { panic("it drew over the shell: {killed.text()}") }
+}
+
 fn main() {
   win_first_and_last()
+  resume_or_kill_suspended()
 
-  interrupted = resume(53)
+  var interrupted = resume(53)
   interrupted.terminal.add("11\x03".bytes)
   interrupted.expect_exit(130)
 

@@ -27,6 +27,13 @@ pub fn Sitting.new(command: exec.Command) -> Sitting {
   Sitting { child, terminal, screen: tui.Pane.new(80, 24, 0) }
 }
 
+// Starts a shell with job control, and has it run the command.
+pub fn Sitting.in_shell(command: Str) -> Sitting {
+  shell = Sitting("sh -i")
+  shell.terminal.add("{command}\r".bytes)
+  shell
+}
+
 pub fn Sitting.text(self) -> Text { @screen.frame(0).text() }
 
 // Types the keys, and plays the program's output on the screen until that shows `text`.
@@ -41,8 +48,12 @@ pub fn Sitting.press(edit self, keys: Str, text: Str, limit: Duration = 10s) {
   )
 }
 
-pub fn Sitting.expect_exit(self, code: Int) {
-  // Read to the end, since it can't end while the terminal's buffer is full.
-  while tasks.limit_waits(10s, () => @terminal.next()) is not none {}
-  if exec.wait_for_end(@child) != :exited(code) { panic("it didn't exit with {code}") }
+// Reads to the end first, since it can't end while the terminal's buffer is full.
+pub fn Sitting.wait_for_end(edit self) -> exec.StopResult {
+  while tasks.limit_waits(20s, () => @terminal.next()) is some(output) { _ = @screen.push(output) }
+  exec.wait_for_end(@child)
+}
+
+pub fn Sitting.expect_exit(edit self, code: Int) {
+  if @wait_for_end() != :exited(code) { panic("it didn't exit with {code}") }
 }

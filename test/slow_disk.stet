@@ -55,11 +55,69 @@ fn kill_during_rename() {
   }
 }
 
+fn change_twice(edit game: Sitting) {
+  game.press("+", "Red   Mill   :01")
+  game.press("+", "Red   Mill   :02")
+}
+
+fn expect_both_changes(save: Str) {
+  var next = resume(save)
+  next.press("", "Red   Mill   :02")
+}
+
+fn suspend_while_slow() {
+  var game = Sitting.in_shell(slowed("suspended", "fsync", 3s).join(" "))
+  game.press("", "Ada changes at Market")
+  game.press("\r", "Red   Mill   :00")
+  change_twice(edit game)
+  game.press("\x1a", "O'Clock  Not saved", limit: 2s)
+  game.press("", "Stopped", limit: 8s)
+  game.press("", "connection: Not saved yet")
+  game.press("fg; exit\r", "O'Clock  Not saved")
+  game.press("", "O'Clock           ")
+  game.press("q", "connection: Everything is saved now.")
+  game.expect_exit(0)
+  expect_both_changes("suspended")
+}
+
+fn terminate_while_slow() {
+  var game = start(slowed("terminated", "fsync", 3s))
+  change_twice(edit game)
+  _ = Exec.signal(game.child, :term, false)
+  game.press("", "Not saved", limit: 2s)
+  if game.wait_for_end() != :killed(15) { panic("it didn't end by SIGTERM") }
+
+  // strace has a complaint of its own when a process ends in a call that it's delaying.
+  left = game.text()
+    .lines()
+    .filter(line => not line.is_blank() and not line.starts_with("strace:"))
+    .map(line => Text(line))
+  if left.is_empty() or not left.all(line => line.starts_with("connection: Not saved")) {
+    panic("it left {left}")
+  }
+}
+
+fn interrupt_while_slow() {
+  var game = start(slowed("interrupted", "fsync", 3s))
+  change_twice(edit game)
+  game.press("\x03", "connection: Not saved yet", limit: 2s)
+  game.press("\x03", "connection: Everything is saved now.", limit: 20s)
+  game.expect_exit(130)
+  expect_both_changes("interrupted")
+}
+
 fn main() {
   if (exec.run("strace -o /dev/null true").output_if_ok() catch _ { none }) is none {
     skip_file = settings.path("SKIP_FILE") else panic("SKIP_FILE isn't set")
     return io.save(skip_file, "strace can't run here")
   }
 
-  _ = tasks.all(() => type_while_slow("rename"), () => type_while_slow("fsync"), kill_during_rename)
+  _ = tasks.all(
+    () => type_while_slow("rename"),
+    () => type_while_slow("fsync"),
+    kill_during_rename,
+    suspend_while_slow,
+    terminate_while_slow,
+    interrupt_while_slow,
+  )
 }

@@ -1,0 +1,63 @@
+// What `q` and Ctrl-Z do. Each waits for the disk first, with the board still being drawn.
+import screen_io { ScreenIo }
+import tasks
+import extra/term_ui as ui
+import extra/tui
+import ./autosave { Autosave }
+import ./view { App }
+
+pub type Way = quit | suspend
+pub data Leaving { way: Way, deadline: MonotonicTime }
+
+// Returns whether the rest of the view is to be kept from this key.
+pub fn take_key(edit app: App, event: tui.Event) -> Bool {
+  if event is :key(:char('c'), :ctrl) { return false }
+
+  // After `q` in the box that asks, its other keys still work.
+  if app.leaving?.way == :quit and app.dialog == :quitting { app.leaving = none }
+
+  // With a fast disk the game would be gone by now, so these keys aren't meant for it, apart from
+  // a `y` that's typed ahead of the question.
+  if app.leaving is some(leaving) {
+    if leaving.way is :quit and event is :key(:char('y'), :plain) { ui.quit() }
+    return true
+  }
+
+  way: Way = match event {
+    :key(:char('q'), :plain) => :quit
+    :key(:char('z'), :ctrl) => :suspend
+    else => return false
+  }
+
+  Autosave.retry()
+  app.leaving = Leaving { way, deadline: Clock.monotonic() + autosave.patience }
+  leave_if_ready(edit app)
+  true
+}
+
+pub fn leave_if_ready(edit app: App) {
+  Leaving { way, deadline } = app.leaving else return
+  if Autosave.is_busy() and Clock.monotonic() < deadline { return }
+  app.leaving = none
+  match way {
+    :suspend => suspend()
+    :quit => if would_lose_work(app) { app.dialog = :quitting } else { ui.quit() }
+  }
+}
+
+// `ui.hand_over` won't do for this, since it drops the keys that are typed straight after `fg`.
+fn suspend() {
+  Autosave.warn()
+  _ = ScreenIo.suspend()
+
+  // If it was a signal such as `kill` that woke the game, the terminal is still the shell's.
+  if tasks.is_canceled() { ui.quit() } else { ui.repaint() }
+}
+
+fn would_lose_work(app: App) -> Bool {
+  match Autosave.status() {
+    :off => app.game.attempts.any(attempt => attempt.editor.previous is not none)
+    :saved => false
+    :saving | :not_saved => true
+  }
+}
