@@ -30,6 +30,13 @@ test "the usual save is among the player's state, in folders that are made for i
   expect open_usual().0.path.display() == "/home/ada/state/connection/save.json"
 }
 
+test "an XDG_STATE_HOME that doesn't begin with / is as good as none" {
+  Env.vars["XDG_STATE_HOME"] = each("rel", "~/state")
+  expect open_usual() fails :no_home
+  Env.vars["HOME"] = "/home/ada"
+  expect open_usual().0.path.display() == "/home/ada/.local/state/connection/save.json"
+}
+
 // This is how the first version to save wrote them, and it has to keep opening.
 const first_format = `{"open_level":0,"levels":[{"timetable":[{"out":{"departs":0,"waits":[]},`
   + `"back":{"departs":43,"waits":[]}},{"out":{"departs":10,"waits":[]},`
