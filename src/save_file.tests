@@ -37,6 +37,29 @@ test "an XDG_STATE_HOME that doesn't begin with / is as good as none" {
   expect open_usual().0.path.display() == "/home/ada/.local/state/connection/save.json"
 }
 
+const beginnings: List<Text> = ["/", "//", "", "./", "../", "~", "~/", " /", "$HOME/"]
+const names: List<Text> = ["", "a", "a/b/", "é"]
+
+type Beginning = Size where it < beginnings.size
+type Name = Size where it < names.size
+
+test "whatever the variables are, the usual save doesn't depend on the working folder" (
+  state: (Beginning, Name)?,
+  home: (Beginning, Name)?,
+) {
+  for (variable, value) in [("XDG_STATE_HOME", state), ("HOME", home)] {
+    if value is some((beginning, name)) { Env.vars[variable] = beginnings[beginning] + names[name] }
+  }
+
+  if Env.vars.any((_, value) => value.starts_with("/")) {
+    expect open_usual().0.path.display().starts_with("/")
+  } else {
+    expect open_usual() fails _
+  }
+
+  expect io.list_names(".").is_empty()
+}
+
 // This is how the first version to save wrote them, and it has to keep opening.
 const first_format = `{"open_level":0,"levels":[{"timetable":[{"out":{"departs":0,"waits":[]},`
   + `"back":{"departs":43,"waits":[]}},{"out":{"departs":10,"waits":[]},`
