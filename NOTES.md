@@ -50,6 +50,7 @@
 - Marks and minutes are worked out afresh from the saved best. If a later version changes a level, a best that no longer wins is dropped, and so is a timetable that no longer fits. A saved timetable that now wins counts toward the best.
 - Levels are saved by their number. A timetable fits if it has as many routes as its level, each with as many stops.
 - The game refuses to start, with exit code 1, if the save can't be read or made, isn't whole and valid, or is in use by a running game, even through a symbolic link. It leaves the file as it was. It makes the folders for the usual save, but not for `--save`.
+- The usual save never depends on the folder that the game starts in. So if it would go under a `HOME` that isn't set or doesn't begin with `/`, the game refuses to start, with exit code 1.
 - If a write fails, play goes on, and the title bar says "Not saved" until one succeeds. It says so too while a slow disk keeps a change waiting for most of a second. The game tries again at each change, on `q`, on Ctrl-Z and as it ends.
 - The board goes away with a change unsaved only if a line on standard error says "Not saved", whether the game is ending or being suspended. If the write then succeeds, a later line says "Everything is saved now." A game that's saved in time writes nothing there.
 - The game touches no files but its save, a lock beside it, and a temporary file while it writes. If there's no save yet, it makes an empty one at the start and removes it again, to see that it can.

@@ -26,7 +26,7 @@ A trip reads like `08:00-08:25  53 late  ☂59  +59`: when they set off and when
 The list of levels shows the mark and minutes of each level's best, which is the winning timetable with the fewest minutes that you've had.
 
 ## Saving
-The game saves itself as you play: each level's timetable and best, and which level is open. The save is `~/.local/state/connection/save.json`, or `$XDG_STATE_HOME/connection/save.json` if that's set. To start over, quit and delete that file. The empty `save.json.lock` beside it keeps a second game out while one is running, and never needs removing.
+The game saves itself as you play: each level's timetable and best, and which level is open. The save is `~/.local/state/connection/save.json`, or `$XDG_STATE_HOME/connection/save.json` if that begins with `/`. Any other value, such as `rel` or an unexpanded `~/state`, is ignored as if it weren't set. A save that an earlier version made under such a value still opens, but only with `--save`. To start over, quit and delete that file. The empty `save.json.lock` beside it keeps a second game out while one is running, and never needs removing.
 
 | Option | What it does |
 |-|-|

@@ -10,6 +10,7 @@ import ./progress { Progress }
 // Why the game can't start.
 pub type Refusal =
   | no_home
+  | relative_home
   | unreadable(path: Text, system.FsError)
   | cannot_make(path: Text, system.FsError)
   | damaged(path: Text)
@@ -19,6 +20,7 @@ pub Refusal is Shown {
   fn text(self) -> LogLine {
     match self {
       :no_home => "the save can't be made, since HOME isn't set"
+      :relative_home => "the save can't be made, since HOME doesn't begin with /"
       :unreadable(path, reason) => "the save {path} can't be read: {reason}"
       :cannot_make(path, reason) => "the save {path} can't be made: {reason}"
       :damaged(path) => "the file {path} isn't a whole and valid save"
@@ -32,16 +34,24 @@ pub type SaveFile { pub readonly path: Path, lock: io.Lock }
 
 // Opens the save in the usual place for a program's state.
 pub fn open_usual() -> (SaveFile, Progress?) {
-  folder = (settings.path("XDG_STATE_HOME/connection")
-      else settings.path("HOME/.local/state/connection")) catch _ {
-    none
-  }
-
-  state = folder else fail Refusal.no_home
+  state = usual_folder() catch settings.Invalid(_) { fail Refusal.no_home }
   path: Path = "{state}/save.json"
   io.make_private_folders(state) catch e { fail Refusal.cannot_make(path.display(), e.reason) }
   open(path)
 }
+
+// A relative path would give each folder that the game starts in a save of its own.
+fn usual_folder() -> Path {
+  if settings.path("XDG_STATE_HOME/connection") is some(state) and is_absolute(state) {
+    return state
+  }
+
+  state = settings.path("HOME/.local/state/connection") else fail Refusal.no_home
+  if not is_absolute(state) { fail Refusal.relative_home }
+  state
+}
+
+fn is_absolute(path: Path) -> Bool { path.display().starts_with("/") }
 
 // Also returns what's saved, which is none if the file is missing or empty.
 pub fn open(path: Path) -> (SaveFile, Progress?) {

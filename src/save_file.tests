@@ -54,7 +54,7 @@ test "whatever the variables are, the usual save doesn't depend on the working f
   if Env.vars.any((_, value) => value.starts_with("/")) {
     expect open_usual().0.path.display().starts_with("/")
   } else {
-    expect open_usual() fails _
+    expect open_usual() fails :no_home | :relative_home
   }
 
   expect io.list_names(".").is_empty()

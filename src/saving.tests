@@ -149,6 +149,24 @@ test "the game says if its save can't be read or made" {
   })
 }
 
+test "with a relative XDG_STATE_HOME, the stars are kept under HOME" {
+  setting = each("XDG_STATE_HOME=rel", "XDG_STATE_HOME=~/state")
+  scenarios.run(main.main, autostart: false, settings: ["HOME=/home/ada", setting], () => {
+    game = start_at(1)
+    game.type_text("\r{down}{down}10{up}41q")
+    expect game.wait_for_exit(1s) == 0 and read_file(usual_save) is not none
+    press(start_at(1), "\r{escape}", "★ 1. The 8 O'Clock 2 routes, 1 resident 38 min")
+  })
+}
+
+test "the game won't start if its save could only be under the working folder" {
+  (setting, reason) =
+    each(("XDG_STATE_HOME=rel", "HOME isn't set"), ("HOME=rel", "HOME doesn't begin with /"))
+  scenarios.run(main.main, autostart: false, settings: [setting], () => {
+    expect_refusal("", "the save can't be made, since {reason}")
+  })
+}
+
 fn changes_to_disk() -> Int { main_host().edit_disk(disk => disk.changes_tried) }
 
 test "--no-save reads and writes nothing, and q asks first" {
