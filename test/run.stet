@@ -42,27 +42,45 @@ fn resume(departs: Int) -> Sitting {
   game
 }
 
-// Types 5 for Blue at Market, and suspends the game.
-fn suspend_after_5(options: Str) -> Sitting {
+// Changes when Blue leaves Market to :05 with this key, and suspends the game.
+fn suspend_after(key: Str, options: Str) -> Sitting {
   var game = Sitting.in_shell("{program()} {options}")
   game.press("", "Ada changes at Market")
-  game.press("\rjj5", "Blue  Market :05")
+  game.press("\rjj{key}", "Blue  Market :05")
   game.press("\x1a", "Stopped")
   game
 }
 
-fn resume_or_kill_suspended() {
-  var resumed = suspend_after_5("--no-save")
-  resumed.press("fg\r10", "Blue  Market :10")
+fn type_after_suspending(options: Str) {
+  var game = suspend_after("5", options)
+  _ = tasks.sleep(4s)
+  game.press("fg\r10", "Blue  Market :10")
+  game.press("", "Ada gets to work 55 min sooner.")
+  game.press("u", "Blue  Market :05")
+  game.press("u", "Blue  Market :00")
+}
 
-  var killed = suspend_after_5("--no-save")
-  killed.press("kill %1; kill -CONT %1; sleep 1; echo gone $((1 + 1))\r", "gone 2")
-  if killed.text().contains("Timetable") { panic("it drew over the shell: {killed.text()}") }
+fn tap_after_suspending() {
+  var game = suspend_after("]", "--save tapped")
+  _ = tasks.sleep(4s)
+  game.press("fg\r]", "Ada gets to work 50 min sooner.")
+  game.press("u", "Blue  Market :00")
+}
+
+fn kill_while_suspended() {
+  var game = suspend_after("5", "--no-save")
+  game.press("kill %1; kill -CONT %1; sleep 1; echo gone $((1 + 1))\r", "gone 2")
+  if game.text().contains("Timetable") { panic("it drew over the shell: {game.text()}") }
 }
 
 fn main() {
   win_first_and_last()
-  resume_or_kill_suspended()
+  _ = tasks.all(
+    () => type_after_suspending("--save typed"),
+    () => type_after_suspending("--no-save"),
+    tap_after_suspending,
+    kill_while_suspended,
+  )
 
   var interrupted = resume(53)
   interrupted.terminal.add("11\x03".bytes)
