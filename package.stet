@@ -7,6 +7,8 @@ limits src/main.stet
   // Under any narrower limit, a slow rename would also hold up the keys.
   may edit anything
   only src/save_file may use files
+  // That clock leaves out the time for which the game was suspended.
+  only deps/extra.term_ui may use extra/term_ui.elapsed
 
 // This script writes a file to say that it was skipped.
 limits test/slow_disk.stet

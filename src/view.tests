@@ -1,6 +1,7 @@
 // A Session runs the view with no terminal.
 import io
 import random
+import sim
 import extra/tui { Frame }
 import ./autosave { Outbox }
 import ./clock { Minute }
@@ -31,9 +32,11 @@ fn Player.press(edit self, keys: Str) -> Frame {
   @session.render((edit provider) => with ui.View = edit provider { show(edit @app) })
 }
 
-// Lets time pass with no key pressed.
-fn Player.pause(edit self, time: Duration) -> Frame {
-  @session.advance(time)
+// Lets time pass with no key pressed. A session's own clock stands still while it's suspended.
+fn Player.pause(edit self, time: Duration, is_suspended: Bool = false) -> Frame {
+  sim.set_max_delay(0ms)
+  _ = tasks.sleep(time)
+  if not is_suspended { @session.advance(time) }
   @press("")
 }
 
@@ -665,7 +668,7 @@ type Digit = Int where 0 <= it <= 9
 
 test "however digits are timed, each number is as typed, and a pause gives it its own news and undo" (
   level: LevelIndex,
-  typed: [(PauseIndex, Digit); 8],
+  typed: [(PauseIndex, Bool, Digit); 8],
 ) {
   set_time_limit(120s)
   var player = Player.on_level(level)
@@ -673,8 +676,8 @@ test "however digits are timed, each number is as typed, and a pause gives it it
 
   // What has stood under the cursor between runs, and what's there now, which may be one digit.
   var numbers: List<Int> = [0], is_one_digit = false
-  for at, (pause, digit) in typed {
-    expect player.pause(pauses[pause]).text() == screen
+  for at, (pause, is_suspended, digit) in typed {
+    expect player.pause(pauses[pause], is_suspended).text() == screen
 
     if at == 0 or pauses[pause] >= 1500ms { numbers.push(digit) }
     last = numbers.size - 1
@@ -730,7 +733,7 @@ test "whatever is pressed and whenever, each run has the news and the undo of on
   var compared = edits[0].0, is_in_run = false, since_change = 0s
   for _ in 0..30 {
     pause = if rng.below(3) == 0 { pauses[rng.below(pauses.size)] } else { 0s }
-    _ = player.pause(pause)
+    _ = player.pause(pause, is_suspended: rng.below(2) == 0)
     since_change += pause
 
     act = acts[rng.below(acts.size)]
