@@ -12,7 +12,7 @@
 6. A level is won only when everyone is on time with no more buses than you're given, and every level can be won.
 7. What the screen says about the residents is true of the timetable that it shows.
 8. Nothing is cut off on a terminal of 80 by 24 or larger.
-9. A number that you type after a pause is the number that you get, and one undo takes it back.
+9. A number that you type after a pause, wherever you spent it, is the number that you get, and one undo takes it back.
 10. Nobody stands in the rain while their bus is held at their stop, and every minute of a trip is counted just once.
 11. However the game ends, even while it's suspended or waiting for the disk, it next opens with a whole state that you really had. Unless it said "Not saved", only your last second can be missing.
 12. A level's best never gets worse by anything that you do in the game, and its mark and minutes are always those of the timetable that `b` brings back.
@@ -38,7 +38,7 @@
 - A typed digit takes effect at once. If the very next key is a digit too, and comes within README.md's limit, they make a two-digit number, unless that would be 60 or more. Any other key, such as Enter, ends the number. A pause by itself changes no number and no news.
 - A run of changes to one number, by `+`, `=`, `-`, `]`, `[` or digits, is one edit. Each change shows at once, and is compared with the timetable from before the run.
 - A run ends when the cursor moves to another number, on `u`, `r`, `b` or `s`, and when a level is opened, even the same one. `r`, `b` and `s` are edits of their own. A pause doesn't end it, nor does following another trip, an arrow that can't move the cursor, or opening and closing a dialog.
-- A digit that comes 1.5 seconds or more after the run's latest change begins a new run, whatever other keys came between.
+- A digit that comes 1.5 seconds or more after the run's latest change begins a new run, whatever other keys came between. Time for which the game was suspended counts too.
 - An edit that changes nothing, such as a run that has come back to where it began, leaves nothing to undo, and its news is that nobody arrives any sooner or later. The run can go on from there.
 - The news names only the trip that gained the most and the one that lost the most, and the first in the table if several tie. It puts a loss down to the rain if that grew, or else to a held bus if that did.
 - `q` tries to save, and asks first only if that fails or takes more than 5 seconds. With `--no-save`, it asks if you've edited anything. Ctrl-C never asks.

@@ -21,8 +21,7 @@ pub type Editor {
   claim if @run is some(run) { @previous == run.start }
 
 // A run of changes to the number under the cursor, which goes into `past` only when it ends.
-// `changed_at`, like each `now`, is how long the game had been running.
-type EditRun { start: Timetable, changed_at: Duration }
+type EditRun { start: Timetable, changed_at: MonotonicTime }
 
 // A digit after a pause this long begins a new number, and a new run.
 const typing_pause = 1500ms
@@ -60,7 +59,7 @@ pub fn Editor.move(edit self, rows: Int = 0, stops: Int = 0) {
 }
 
 // A departure goes around the clock, and a wait stops at 0 and at 59.
-pub fn Editor.nudge(edit self, minutes: Int, now: Duration) {
+pub fn Editor.nudge(edit self, minutes: Int, now: MonotonicTime) {
   claim carries_on(old self, self) and @run?.changed_at == now
 
   wanted = @value() + minutes
@@ -69,7 +68,7 @@ pub fn Editor.nudge(edit self, minutes: Int, now: Duration) {
 
 // A digit takes effect at once. A second replaces it with the two together, unless it comes after
 // a pause or that would be 60 or more.
-pub fn Editor.type_digit(edit self, digit: Minute, now: Duration) {
+pub fn Editor.type_digit(edit self, digit: Minute, now: MonotonicTime) {
   claim @run?.changed_at == now
 
   // One undo has to take back a number that's typed after a pause, and no more.
@@ -92,7 +91,7 @@ pub fn Editor.type_digit(edit self, digit: Minute, now: Duration) {
 }
 
 // Begins a run if there's none.
-fn Editor.set_in_run(edit self, minutes: Minute, now: Duration) {
+fn Editor.set_in_run(edit self, minutes: Minute, now: MonotonicTime) {
   run = EditRun { start: @run?.start else @timetable, changed_at: now }
   @previous = run.start
   @run = run

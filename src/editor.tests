@@ -14,20 +14,22 @@ const two_routes: Timetable = [
   },
 ]
 
+const start = MonotonicTime.distant_past()
+
 fn after_digits(digits: [Minute]) -> Editor {
   var editor = Editor(two_routes)
-  for digit in digits { editor.type_digit(digit, now: 0s) }
+  for digit in digits { editor.type_digit(digit, now: start) }
   editor
 }
 
 test "a departure goes around the clock, and a wait doesn't" {
   var editor = Editor(two_routes)
-  editor.nudge(5, now: 0s)
+  editor.nudge(5, now: start)
   expect editor.value() == 3
-  editor.nudge(-4, now: 0s)
+  editor.nudge(-4, now: start)
   expect editor.value() == 59
   editor.move(stops: 1)
-  editor.nudge(-1, now: 0s)
+  editor.nudge(-1, now: start)
   expect editor.value() == 0
 }
 
@@ -42,8 +44,8 @@ test "two digits make one number, if it's under 60" {
 test "two digits are undone together, even if the first changed nothing" {
   var editor = after_digits([4, 5])
   editor.move(rows: 1)
-  editor.type_digit(4, now: 0s)
-  editor.type_digit(2, now: 0s)
+  editor.type_digit(4, now: start)
+  editor.type_digit(2, now: start)
   editor.undo()
   expect editor.timetable == after_digits([4, 5]).timetable
   editor.undo()
@@ -68,7 +70,7 @@ type Digit = Int where 0 <= it <= 9
 type HalfSeconds = Int where 0 <= it <= 4
 
 test "undo always leads back to the first timetable" (steps: List<Step>) {
-  var editor = Editor(two_routes), now = 0s
+  var editor = Editor(two_routes), now = start
   for step in steps {
     match step {
       :move(rows, stops) => editor.move(rows, stops)
@@ -123,7 +125,7 @@ fn Table.write(edit self, minutes: Minute) {
 test "an edit changes only the number under the cursor, and is compared with what it replaced" (
   steps: List<Step>,
 ) {
-  var editor = Editor(two_routes), model = Table { numbers: numbers_in(two_routes) }, now = 0s
+  var editor = Editor(two_routes), model = Table { numbers: numbers_in(two_routes) }, now = start
 
   // A digit that was just typed.
   var typed: Digit? = none

@@ -62,7 +62,7 @@ fn stop_cells(run: Run, cursor: Size?) -> List<tui.Run> {
 }
 
 pub fn handle_keys(edit editor: Editor, level: Level) {
-  now = ui.elapsed()
+  now = Clock.monotonic()
   if ui.is_pressed(:up) or ui.is_pressed(:char('k')) { editor.move(rows: -1) }
   if ui.is_pressed(:down) or ui.is_pressed(:char('j')) { editor.move(rows: 1) }
   if ui.is_pressed(:left) or ui.is_pressed(:char('h')) { editor.move(stops: -1) }
