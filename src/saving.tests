@@ -580,6 +580,30 @@ test "Ctrl-Z on a full disk leaves word that the game isn't saved" {
   })
 }
 
+test "the question on quitting says so once everything is saved, and stays open" {
+  at_home(() => {
+    game = start_at(1)
+    press(game, "\r", "Red Mill :00")
+    set_disk_fault(:slow(4s))
+    game.type_text("+q")
+    wait(950ms)
+    expect screen(game).starts_with("1. The 8 O'Clock Not saved")
+    expect consistently(3s, () => not screen(game).contains("Quit?"))
+    wait(1500ms)
+    expect_shown(game, ["Not saved", "Your latest changes aren't saved."])
+    expect becomes_true(4s, () => not screen(game).contains("Not saved"))
+    expect consistently(3s, () => screen(game).contains("Everything is saved now."))
+    if each(false, true) {
+      press(game, "n", "Red Mill :01 ▸ Market :09")
+      expect not screen(game).contains("Quit?") and game.exit_code() is none
+    } else {
+      game.type_text("y")
+      expect game.wait_for_exit(1s) == 0 and lines_left(game).is_empty()
+      expect_saved_departure(1)
+    }
+  })
+}
+
 type Leave = q | y | ctrl_c | ctrl_z | sigterm | sigint | hangup | end_of_input
 
 fn leave(game: HostProcess, way: Leave) {
