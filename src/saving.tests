@@ -664,3 +664,31 @@ test "however a game is left, and left again, it warns of what it may lose and o
     if disks[disk] is :ok { expect lines.is_empty() }
   })
 }
+
+test "whatever the disk does meanwhile, the question on quitting is true" (
+  steps: [(DiskIndex, Bool, Gap); 3],
+) {
+  set_time_limit(120s)
+  at_home(() => {
+    game = start_at(1)
+    set_disk_fault(each<DiskFault>(:stalled(usual_folder), :full))
+    game.type_text("\r+q")
+    wait(6s)
+    for (disk, presses_q, gap) in steps {
+      set_disk_fault(disks[disk], optional: true)
+      if presses_q { game.type_text("q") }
+
+      // The title bar has a second in which to warn of a write that has just been asked for.
+      wait(1s + gaps[gap])
+      if game.exit_code() is not none { return }
+      shown = screen(game)
+      expect shown.contains("Your latest changes aren't saved.") == shown.contains("Not saved")
+      expect shown.contains("Everything is saved now.") != shown.contains("Not saved")
+    }
+
+    if screen(game).contains("Everything is saved now.") {
+      power_loss()
+      expect_saved_departure(1)
+    }
+  })
+}
