@@ -41,7 +41,7 @@
 - A digit that comes 1.5 seconds or more after the run's latest change begins a new run, whatever other keys came between. Time for which the game was suspended counts too.
 - An edit that changes nothing, such as a run that has come back to where it began, leaves nothing to undo, and its news is that nobody arrives any sooner or later. The run can go on from there.
 - The news names only the trip that gained the most and the one that lost the most, and the first in the table if several tie. It puts a loss down to the rain if that grew, or else to a held bus if that did.
-- `q` tries to save, and asks first only if that fails or takes more than 5 seconds. With `--no-save`, it asks if you've edited anything. Ctrl-C never asks.
+- `q` tries to save, and asks first only if that fails or takes more than 5 seconds. If the write then succeeds, the box says "Everything is saved now." and stays open. With `--no-save`, it asks if you've edited anything. Ctrl-C never asks.
 - `q` and Ctrl-Z wait up to 5 seconds for the disk, with the board and its notice still live. On a fast disk the game would be gone, so keys that come meanwhile are dropped, apart from Ctrl-C, a `y` after `q`, and the keys of a box that's already asking.
 - After `y` or Ctrl-C, the game waits for the disk for as long as it takes. A signal ends that wait, but not until 5 seconds after the game began to end, and it ends by that signal. Another Ctrl-C in those 5 seconds does nothing.
 - In a terminal that's too small, the game just asks for a larger one, says "Not saved" if that's so, and waits. No key does anything but quit.

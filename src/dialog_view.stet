@@ -1,6 +1,6 @@
 // The boxes that open over the game: a level's briefing, the list of levels, help and quitting.
 import extra/term_ui as ui
-import ./autosave { Autosave }
+import ./autosave { Autosave, Status }
 import ./fleet
 import ./game { Game }
 import ./level { Award }
@@ -22,8 +22,7 @@ pub fn show(dialog: Dialog, edit game: Game) -> Dialog? {
         :level_list(selected) => next = level_list(selected, edit game)
         :help => help()
         :quitting => {
-          lost = if Autosave.status() is :off { "timetables and stars" } else { "latest changes" }
-          ui.text("Your {lost} aren't saved.")
+          ui.text(at_stake(Autosave.status()))
           if ui.is_pressed(:char('y'), help: "quit") { ui.quit() }
           if ui.is_pressed(:char('n'), help: "keep playing") { next = none }
         }
@@ -36,6 +35,12 @@ pub fn show(dialog: Dialog, edit game: Game) -> Dialog? {
   })
 
   next
+}
+
+table at_stake(status: Status) -> Str {
+  :off                  => "Your timetables and stars aren't saved."
+  :saving or :not_saved => "Your latest changes aren't saved."
+  :saved                => "Everything is saved now."
 }
 
 fn title(dialog: Dialog, game: Game) -> Text {

@@ -594,7 +594,7 @@ test "the question on quitting says so once everything is saved, and stays open"
     expect becomes_true(4s, () => not screen(game).contains("Not saved"))
     expect consistently(3s, () => screen(game).contains("Everything is saved now."))
     if each(false, true) {
-      press(game, "n", "Red Mill :01 ▸ Market :09")
+      press(game, "n", "Blue Market :00 ▸ Quay :09")
       expect not screen(game).contains("Quit?") and game.exit_code() is none
     } else {
       game.type_text("y")
