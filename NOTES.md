@@ -1,7 +1,7 @@
 # Notes
 
 ## Open questions about the spec
-- Should a number that's typed after a pause join the run before it? The ticket on runs counts digits as part of a run, and says that stopping to think doesn't end one. But then `5`, a pause, `10` and `u` would give :00, where rule 9 promises :05. The ticket doesn't name rule 9, so that stands, and such a number begins a new run. `+`, `=`, `-`, `]` and `[` carry a run on after any pause.
+None.
 
 ## Rules that must always hold
 1. Residents take the earliest-arriving journey there is, and are never left stranded when there's one.
@@ -38,7 +38,7 @@
 - A typed digit takes effect at once. If the very next key is a digit too, and comes within README.md's limit, they make a two-digit number, unless that would be 60 or more. Any other key, such as Enter, ends the number. A pause by itself changes no number and no news.
 - A run of changes to one number, by `+`, `=`, `-`, `]`, `[` or digits, is one edit. Each change shows at once, and is compared with the timetable from before the run.
 - A run ends when the cursor moves to another number, on `u`, `r`, `b` or `s`, and when a level is opened, even the same one. `r`, `b` and `s` are edits of their own. A pause doesn't end it, nor does following another trip, an arrow that can't move the cursor, or opening and closing a dialog.
-- A digit that comes 1.5 seconds or more after the run's latest change begins a new run, whatever other keys came between. Time for which the game was suspended counts too.
+- A digit that comes 1.5 seconds or more after the run's latest change begins a new run, whatever other keys came between. Time for which the game was suspended counts too. `+`, `=`, `-`, `]` and `[` carry a run on after any pause.
 - An edit that changes nothing, such as a run that has come back to where it began, leaves nothing to undo, and its news is that nobody arrives any sooner or later. The run can go on from there.
 - The news names only the trip that gained the most and the one that lost the most, and the first in the table if several tie. It puts a loss down to the rain if that grew, or else to a held bus if that did.
 - `q` tries to save, and asks first only if that fails or takes more than 5 seconds. If the write then succeeds, the box says "Everything is saved now." and stays open. With `--no-save`, it asks if you've edited anything. Ctrl-C never asks.

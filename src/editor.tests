@@ -38,6 +38,7 @@ test "two digits make one number, if it's under 60" {
   expect after_digits([4, 5]).value() == 45
   expect after_digits([0, 7]).value() == 7
   expect after_digits([6, 1]).value() == 1
+  expect after_digits([7, 5]).value() == 5
   expect after_digits([4, 5, 1, 2]).value() == 12
 }
 
