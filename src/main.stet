@@ -54,7 +54,7 @@ fn play_and_finish(take game: Game) -> u8 {
 // Signals are caught for longer than the board is up, since the disk may need longer.
 fn play(take game: Game) -> u8 {
   (exit_code, received) =
-    sockets.until_signal([:term, :int, :hup, :quit], time_to_stop, () => { play_and_finish(game) })
+    sockets.until_signal([:term, :int, :hup, :quit], time_to_stop, () => play_and_finish(game))
 
   // If a signal stopped the program, it exits by that signal once main has returned.
   if received is some(signal) { Signals.exit_with_signal(signal) }

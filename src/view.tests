@@ -594,7 +594,8 @@ test "whatever is pressed, the screen tells the truth about the timetable" (
   var player = Player.on_level(level)
   _ = player.press("")
   for choice in choices.first_items(60) {
-    events = player.session.active_events()
+    // `q` is intercepted, so the session doesn't list it.
+    events = player.session.active_events() + [:key(:char('q'), :plain)]
     player.session.send_event(events[choice % events.size])
     frame = player.press("")
     screen = frame.text()

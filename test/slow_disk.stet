@@ -71,7 +71,7 @@ fn suspend_while_slow() {
   game.press("\r", "Red   Mill   :00")
   change_twice(edit game)
   game.press("\x1a", "O'Clock  Not saved", limit: 2s)
-  game.press("", "Stopped", limit: 8s)
+  game.press("", "Stopped")
   game.press("", "connection: Not saved yet")
   game.press("fg; exit\r", "O'Clock  Not saved")
   game.press("", "O'Clock           ")
