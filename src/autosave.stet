@@ -1,6 +1,5 @@
 // Saves the game from a task of its own, so that no key has to wait for the disk.
 import io
-import sockets
 import tasks
 import ./progress { Progress }
 import ./save_file { SaveFile }
@@ -94,11 +93,11 @@ internal fn Outbox.end_write(edit self, take failure: io.Error?) {
   changed.wake_all()
 }
 
-// Neither a signal that has come nor another Ctrl-C cuts this short.
+// A signal doesn't cut this short.
 fn wait_for_disk(until: MonotonicTime) {
-  _ = sockets.ignore_signals([:int], () => tasks.uncanceled(forever, () => {
+  _ = tasks.uncanceled(forever, () => {
     changed.wait_until(until - Clock.monotonic(), () => not Autosave.is_busy())
-  }))
+  })
 }
 
 // Makes a last try as the game ends, and waits only as long as it may without a warning.
@@ -107,18 +106,22 @@ pub fn wait_quietly() {
   if Autosave.due() is some(due) { wait_for_disk(until: due) }
 }
 
-// Waits for the rest once the board is gone, and says how it went. After a signal, it gives up at
-// `deadline`.
-pub fn finish(deadline: MonotonicTime) {
-  if Autosave.is_busy() {
-    Autosave.warn()
-    wait_for_disk(until: deadline)
-    if not changed.wait_until(() => not Autosave.is_busy()) {
-      return Log.line("connection: Not saved: the disk took too long.")
-    }
-  }
+// Goes on waiting once the board is gone.
+pub fn wait_with_warning(until: MonotonicTime) {
+  if Autosave.is_busy() { Autosave.warn() }
+  wait_for_disk(until)
+}
 
-  Autosave.warn()
+// Waits for as long as it takes, unless it's canceled.
+pub fn wait_to_the_end() { _ = changed.wait_until(() => not Autosave.is_busy()) }
+
+// Says if the game is ending with a change unsaved.
+pub fn report() {
+  if Autosave.is_busy() {
+    Log.line("connection: Not saved: the disk took too long.")
+  } else {
+    Autosave.warn()
+  }
 }
 
 // Writes each change while `play` runs. A write that's under way when it returns is abandoned.

@@ -1,4 +1,5 @@
 // These tests run the real main from one sitting to the next, on a simulated machine.
+import unix { SignalKind }
 import extra/tui
 import server/scenarios {
   CommandResult, DiskFault, HostProcess, becomes_true, consistently, main_host, power_loss,
@@ -495,13 +496,14 @@ test "Ctrl-Z says Not saved while it waits for the disk, and as it suspends the 
   })
 }
 
-test "SIGTERM waits five seconds for the disk, and says Not saved and nothing else" {
+test "a signal waits five seconds for the disk, and says Not saved and nothing else" {
   at_home(() => {
     game = two_slow_changes(3s)
-    game.signal(:term)
+    signal = each<SignalKind>(:term, :int, :hup)
+    game.signal(signal)
     wait(750ms)
     expect lines_left(game) == [waiting_line]
-    expect game.wait_for_exit(4s) is none and game.wait_for_exit(500ms) == 143
+    expect game.wait_for_exit(4s) is none and game.wait_for_exit(500ms) == Int(signal.exit_code())
     expect lines_left(game) == [waiting_line, given_up_line]
   })
 }
