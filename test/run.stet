@@ -88,7 +88,8 @@ fn main() {
 
   var terminated = resume(11)
   terminated.press("12", "Red   Church :12")
-  _ = exec.stop(terminated.child, :term, 10s)
+  _ = Exec.signal(terminated.child, :term, false)
+  if terminated.wait_for_end() != :killed(15) { panic("it didn't end by SIGTERM") }
 
   var closed = resume(12)
   closed.press("13", "Red   Church :13")

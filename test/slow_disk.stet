@@ -85,7 +85,12 @@ fn terminate_while_slow() {
   change_twice(edit game)
   _ = Exec.signal(game.child, :term, false)
   game.press("", "Not saved", limit: 2s)
-  if game.wait_for_end() != :killed(15) { panic("it didn't end by SIGTERM") }
+
+  // While it's traced, the runtime can swallow the SIGTERM that it sends itself, and then exits
+  // with
+  // 143. run.stet checks that it's the signal itself when it isn't traced.
+  ending = game.wait_for_end()
+  if ending is not :killed(15) | :exited(143) { panic("it ended as {ending}") }
 
   // strace has a complaint of its own when a process ends in a call that it's delaying.
   left = game.text()
