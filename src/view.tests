@@ -325,6 +325,17 @@ test "each edit shows who's sooner, who's later and who's in the rain" {
   expect screen_after(0, "{down}{down}16").contains("08:00-08:25  on time   ☂6  -44 17:30")
 }
 
+test "each heading of the table of residents begins in the column of its trip's times" {
+  var player = Player {}
+  rows = player.press("\r{down}{down}9").text().lines().map(row => Text(row))
+  at = rows.find_where(row => row.starts_with("Residents")) else panic("there's no such table")
+  expect rows[at..at + 3] == [
+    "Residents ──────── To work ────────────────────── Home again ───────────────────",
+    "Ada  Mill-Quay    ›08:00-08:25  53 late  ☂59   +9 17:30-17:55  43 late  ☂49",
+    "",
+  ]
+}
+
 test "the title bar says when the level is won" {
   expect screen_after(0, "{down}{down}10").contains("On time: 1 of 2   Buses: 2 of 2")
   expect screen_after(0, "{down}{down}10{up}43")
@@ -393,6 +404,21 @@ test "Tab and Shift-Tab go around the trips" {
   expect screen_after(2, "\t\t").contains("›08:15-08:35")
   expect screen_after(2, "15{right}3{back_tab}")
     .contains("Mill   16:15 ▸ Bridge 16:32  3 held aboard")
+}
+
+test "each level keeps its own followed trip, news, cursor and undo" {
+  to_third = "{escape}{down}{down}\r\r"
+  flo = "Flo the miller: at Mill from 16:15"
+  var player = Player {}
+  expect player.press("\r{down}{down}10\t{to_third}{back_tab}").text().contains(flo)
+  first = player.press("{escape}{up}{up}\r\r")
+  expect first.text().contains("Ada the baker: at Quay from 17:30")
+  expect news_in(first) == "Ada gets to work 50 min sooner."
+  for (key, departs) in [("+", ":11"), ("u", ":10"), ("u", ":00")] {
+    expect player.press(key).text().contains("Blue  Market {departs}")
+  }
+
+  expect player.press(to_third).text().contains(flo)
 }
 
 test "the game opens on the first briefing, which keeps keys from the timetable" {
@@ -487,6 +513,27 @@ test "the map is on the screen if there's room, and otherwise a key away" {
   expect player.press("m").text().contains("Market(2)")
   player.session.resize((80, 40))
   expect player.press("\r").text().contains("Market(2)")
+}
+
+test "spare rows go to the map first, and then to blank rows between the board's parts" {
+  var player = Player {}
+  _ = player.press("\r{escape}{down.repeat(7)}\r\r")
+  for rows in 24..=50 {
+    player.session.resize((80, rows))
+    screen = player.press("").text()
+    (has_map, gaps) = match rows {
+      24..=27 => (false, 0)
+      28..=30 => (false, 3)
+      31..=34 => (true, 0)
+      else => (true, 4)
+    }
+
+    expect screen.contains("8. Everyone") and screen.contains("Market(2)") == has_map
+
+    // The followed trip is the last part, and any rows below it are just left over.
+    (above_trip, _) = screen.cut_text(", due at ")
+    expect above_trip.lines().count(row => row.is_blank()) == gaps
+  }
 }
 
 test "it says so if the terminal is too small" {
