@@ -168,6 +168,20 @@ test "the game won't start if its save could only be under the working folder" {
   })
 }
 
+test "--save needs no HOME, and leaves just the save and its lock" {
+  scenarios.run(main.main, autostart: false, settings: [each("HOME=", "HOME=rel")], () => {
+    game = start_at(1, "--save mine")
+    game.type_text("\r{down}{down}10{up}41q")
+    expect game.wait_for_exit(1s) == 0
+    expect main_host().edit_disk(disk => disk.files.keys()).sorted() == ["mine", "mine.lock"]
+    press(
+      start_at(1, "--save mine"),
+      "\r{escape}",
+      "★ 1. The 8 O'Clock 2 routes, 1 resident 38 min",
+    )
+  })
+}
+
 fn changes_to_disk() -> Int { main_host().edit_disk(disk => disk.changes_tried) }
 
 test "--no-save reads and writes nothing, and q asks first" {
@@ -516,6 +530,44 @@ test "Ctrl-C says Not saved while it waits for the disk, and then takes that bac
     expect lines_left(game) == [waiting_line]
     expect game.wait_for_exit(12s) == 130 and lines_left(game) == [waiting_line, saved_line]
     expect_saved_departure(2)
+  })
+}
+
+test "a signal ends Ctrl-C's wait, but not until five seconds after the Ctrl-C" {
+  at_home(() => {
+    game = start_at(1)
+    press(game, "\r", "Red Mill :00")
+    set_disk_fault(:slow(10s))
+    game.type_text("+{ctrl_c}")
+    delay = each(2s, 7s)
+    expect game.wait_for_exit(delay) is none
+    game.signal(:term)
+    if delay == 2s { expect game.wait_for_exit(2800ms) is none }
+    expect game.wait_for_exit(400ms) == 143
+    expect lines_left(game) == [waiting_line, given_up_line]
+  })
+}
+
+test "SIGQUIT puts the terminal back, and saves without a word" {
+  at_home(() => {
+    game = start_at(1)
+    press(game, "\r+", "Red Mill :01")
+    game.signal(:quit)
+    expect game.wait_for_exit(1s) == 131 and has_left_board(game) and game.stderr() == ""
+    expect_saved_departure(1)
+  })
+}
+
+test "with --no-save, Ctrl-Z warns of nothing, and the question on quitting outlasts it" {
+  at_home(() => {
+    game = start_at(1, "--no-save")
+    press(game, "\r+q", "Quit?")
+    game.type_text(ctrl_z)
+    expect becomes_true(1s, () => has_left_board(game))
+    press(game, "", "Your timetables and stars aren't saved.")
+    press(game, "n", "Blue Market :00 ▸ Quay :09")
+    expect screen(game).contains("Red Mill :01") and not screen(game).contains("Quit?")
+    expect game.stderr() == ""
   })
 }
 

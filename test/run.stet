@@ -73,6 +73,30 @@ fn kill_while_suspended() {
   if game.text().contains("Timetable") { panic("it drew over the shell: {game.text()}") }
 }
 
+fn suspend_while_asked() {
+  var game = Sitting.in_shell("{program()} --no-save")
+  game.press("", "Ada changes at Market")
+  game.press("\r+q", "Quit?")
+  game.press("\x1a", "Stopped")
+  if game.text().contains("connection:") { panic("it left {game.text()}") }
+  game.press("fg\r", "Your timetables and stars aren't saved.")
+  game.press("n", "Blue  Market :00 ▸ Quay   :09")
+  game.press("", "Red   Mill   :01")
+}
+
+fn end_by_sigquit() {
+  var game = Sitting("{program()} --save quit")
+  game.press("", "Ada changes at Market")
+  game.press("\r+", "Red   Mill   :01")
+  _ = Exec.signal(game.child, :quit, false)
+  if game.wait_for_end() != :killed(3) { panic("it didn't end by SIGQUIT") }
+  if not game.text().is_blank() { panic("it left {game.text()}") }
+
+  var next = Sitting("{program()} --save quit")
+  next.press("", "Ada changes at Market")
+  next.press("\r", "Red   Mill   :01")
+}
+
 fn main() {
   win_first_and_last()
   _ = tasks.all(
@@ -80,6 +104,8 @@ fn main() {
     () => type_after_suspending("--no-save"),
     tap_after_suspending,
     kill_while_suspended,
+    suspend_while_asked,
+    end_by_sigquit,
   )
 
   var interrupted = resume(53)
