@@ -3,6 +3,7 @@ import io
 import tasks
 import ./progress { Progress }
 import ./save_file { SaveFile }
+import ./warnings { Problem, Warnings }
 
 // How long `q`, Ctrl-Z and a signal wait for the disk.
 pub const patience = 5s
@@ -27,8 +28,6 @@ pub port type Outbox {
   writing_since: MonotonicTime? = none,
   // Why the last write failed.
   failure: io.Error? = none,
-  // Whether the last line on standard error says "Not saved".
-  has_warned: Bool = false,
 }
 
 // `start` is what the game opened with, which needn't be written.
@@ -56,16 +55,9 @@ internal fn Outbox.due(self) -> MonotonicTime? {
 
 pub fn Outbox.is_busy(self) -> Bool { @due() is not none }
 
-// Says on standard error if anything isn't saved, for when there's no title bar to say so.
-pub fn Outbox.warn(edit self) {
-  if @is_busy() {
-    Log.line("connection: Not saved yet, since the disk is slow.")
-  } else {
-    failure = @failure else return
-    Log.line("connection: Not saved: {failure}")
-  }
-
-  @has_warned = true
+// Why a change isn't on the disk, if one isn't.
+pub fn Outbox.problem(self) -> Problem? {
+  if @is_busy() { :slow_disk } else { :failed(try @failure) }
 }
 
 fn Outbox.ask_for_write(edit self) {
@@ -85,11 +77,6 @@ internal fn Outbox.begin_write(edit self) -> Progress? {
 
 internal fn Outbox.end_write(edit self, take failure: io.Error?) {
   (@writing_since, @failure) = (none, failure)
-  if @has_warned and @status() is :saved {
-    Log.line("connection: Everything is saved now.")
-    @has_warned = false
-  }
-
   changed.wake_all()
 }
 
@@ -108,7 +95,7 @@ pub fn wait_quietly() {
 
 // Goes on waiting once the board is gone.
 pub fn wait_with_warning(until: MonotonicTime) {
-  if Autosave.is_busy() { Autosave.warn() }
+  if Autosave.is_busy() { Warnings.warn(:slow_disk, is_final: false) }
   wait_for_disk(until)
 }
 
@@ -117,11 +104,7 @@ pub fn wait_to_the_end() { _ = changed.wait_until(() => not Autosave.is_busy()) 
 
 // Says if the game is ending with a change unsaved.
 pub fn report() {
-  if Autosave.is_busy() {
-    Log.line("connection: Not saved: the disk took too long.")
-  } else {
-    Autosave.warn()
-  }
+  if Autosave.problem() is some(problem) { Warnings.warn(problem, is_final: true) }
 }
 
 // Writes each change while `play` runs. A write that's under way when it returns is abandoned.
@@ -132,6 +115,7 @@ pub fn while_saving<R: Owned>(file: SaveFile, play: fn() -> R) -> R {
       var failure: io.Error? = none
       file.write(progress) catch e { failure = e }
       Autosave.end_write(failure)
+      if Autosave.status() is :saved { Warnings.all_saved() }
     },
   )
 }

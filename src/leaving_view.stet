@@ -5,6 +5,7 @@ import extra/term_ui as ui
 import extra/tui
 import ./autosave { Autosave }
 import ./view { App }
+import ./warnings { Warnings }
 
 pub type Way = quit | suspend
 pub data Leaving { way: Way, deadline: MonotonicTime }
@@ -47,7 +48,7 @@ pub fn leave_if_ready(edit app: App) {
 
 // `ui.hand_over` won't do for this, since it drops the keys that are typed straight after `fg`.
 fn suspend() {
-  Autosave.warn()
+  if Autosave.problem() is some(problem) { Warnings.warn(problem, is_final: false) }
   _ = ScreenIo.suspend()
 
   // If it was a signal such as `kill` that woke the game, the terminal is still the shell's.
