@@ -48,7 +48,7 @@ pub fn Outbox.status(self) -> Status {
 }
 
 // When the oldest change that's on its way to the disk becomes overdue.
-internal fn Outbox.due(self) -> MonotonicTime? {
+pub fn Outbox.due(self) -> MonotonicTime? {
   oldest = try (@writing_since else @waiting_since)
   oldest + overdue
 }
@@ -80,32 +80,15 @@ internal fn Outbox.end_write(edit self, take failure: io.Error?) {
   changed.wake_all()
 }
 
-// A signal doesn't cut this short.
-fn wait_for_disk(until: MonotonicTime) {
+// Returns when the disk has nothing left to write, or at `until`.
+pub fn wait_despite_signals(until: MonotonicTime) {
   _ = tasks.uncanceled(forever, () => {
     changed.wait_until(until - Clock.monotonic(), () => not Autosave.is_busy())
   })
 }
 
-// Makes a last try as the game ends, and waits only as long as it may without a warning.
-pub fn wait_quietly() {
-  Autosave.retry()
-  if Autosave.due() is some(due) { wait_for_disk(until: due) }
-}
-
-// Goes on waiting once the board is gone.
-pub fn wait_with_warning(until: MonotonicTime) {
-  if Autosave.is_busy() { Warnings.warn(:slow_disk, is_final: false) }
-  wait_for_disk(until)
-}
-
-// Waits for as long as it takes, unless it's canceled.
-pub fn wait_to_the_end() { _ = changed.wait_until(() => not Autosave.is_busy()) }
-
-// Says if the game is ending with a change unsaved.
-pub fn report() {
-  if Autosave.problem() is some(problem) { Warnings.warn(problem, is_final: true) }
-}
+// Returns when the disk has nothing left to write, or when a signal cancels the task.
+pub fn wait_unless_canceled() { _ = changed.wait_until(() => not Autosave.is_busy()) }
 
 // Writes each change while `play` runs. A write that's under way when it returns is abandoned.
 pub fn while_saving<R: Owned>(file: SaveFile, play: fn() -> R) -> R {
