@@ -1,6 +1,6 @@
 import json
 import random
-import ./timetable { Direction }
+import ./sample_timetables { scrambled }
 import ./town { Route }
 
 test "a level keeps its timetable and its best" {
@@ -22,13 +22,7 @@ test "a level keeps its timetable and its best" {
 // Has a level's timetable be its solution with up to three numbers changed, so that some win.
 fn Game.play_at_random(edit self, edit rng: random.Rng) {
   @open_level(rng.below(levels.all.size))
-  var timetable = @level().solution
-  for _ in 0..rng.below(4) {
-    edit service = timetable[rng.below(timetable.size)]
-    stop = rng.below(service.route.drives.size)
-    service.set(Direction.all[rng.below(2)], stop, rng.below(60))
-  }
-
+  timetable = scrambled(@level().solution, changes: rng.below(4), edit rng)
   @change((edit editor, _) => editor.change_to(timetable))
 }
 

@@ -5,16 +5,12 @@ import server/scenarios {
   CommandResult, DiskFault, HostProcess, becomes_true, consistently, main_host, power_loss,
   read_file, run_command, set_disk_fault, start_command, wait, write_file,
 }
+import ./keyboard { ctrl_c, ctrl_z, down, escape, up }
 import ./main
 import ./screen_model { words_of }
 
 with scenarios
 
-const up = "\x1b[A"
-const down = "\x1b[B"
-const escape = "\x1b"
-const ctrl_c = "\x03"
-const ctrl_z = "\x1a"
 const usual_folder = "/home/ada/.local/state/connection"
 const usual_save = "{usual_folder}/save.json"
 

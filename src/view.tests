@@ -5,18 +5,14 @@ import sim
 import extra/tui { Frame }
 import ./autosave { Outbox }
 import ./clock { Minute }
+import ./keyboard { back_tab, down, escape, left, right, up }
 import ./levels
+import ./sample_timetables { scrambled, timed }
 import ./screen_model { expected_rows, words_of }
 import ./timetable { Direction }
 
 with Autosave = Outbox(none)  // as with --no-save. saving.tests has games that are saved.
 
-const up = "\x1b[A"
-const down = "\x1b[B"
-const back_tab = "\x1b[Z"
-const left = "\x1b[D"
-const right = "\x1b[C"
-const escape = "\x1b"
 const first_level_won = "{down}{down}10{up}41"
 
 type Player { app: App = App {}, session: ui.Session = ui.Session.new((80, 24)) }
@@ -920,18 +916,6 @@ fn Player.change_to(edit self, timetable: Timetable) {
   @app.game.change((edit editor, _) => editor.change_to(timetable))
 }
 
-// Changes some numbers at random. Long holds make for the oddest journeys, so they come up often.
-fn scrambled(take timetable: Timetable, changes: Size, edit rng: random.Rng) -> Timetable {
-  for _ in 0..changes {
-    edit service = timetable[rng.below(timetable.size)]
-    stop = rng.below(service.route.drives.size)
-    minutes: Minute = if stop > 0 and rng.below(3) == 0 { 59 } else { rng.below(60) }
-    service.set(Direction.all[rng.below(2)], stop, minutes)
-  }
-
-  timetable
-}
-
 fn Player.follow_every_trip(edit self) {
   for _ in 0..@app.game.level().residents.size * 2 {
     frame = @press("\t")
@@ -953,18 +937,6 @@ test "after any edit and at any size, the screen says what a model does of every
   player.change_to(before)
   player.change_to(scrambled(before, [1, 50][rng.below(2)], edit rng))
   player.follow_every_trip()
-}
-
-// Each row has a run's departure and then its waits, as the table does.
-fn timed(level: Size, rows: [List<Minute>]) -> Timetable {
-  var timetable = levels.all[level].solution
-  for row, settings in rows {
-    for stop, minutes in settings {
-      timetable[row / 2].set(Direction.all[row % 2], stop, minutes)
-    }
-  }
-
-  timetable
 }
 
 // Ada goes right around the town, to catch the Red bus that's held at Quay.
