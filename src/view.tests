@@ -1,47 +1,20 @@
-// A Session runs the view with no terminal.
 import io
 import random
-import sim
 import extra/tui { Frame }
 import ./autosave { Outbox }
 import ./clock { Minute }
 import ./keyboard { back_tab, down, escape, left, right, up }
 import ./levels
+import ./player {
+  EarlyLevel, LevelIndex, OtherKey, Player, State, first_level_won, frame_after, news_in,
+  other_keys, screen_after, solution_keys,
+}
 import ./sample_timetables { scrambled, timed }
-import ./screen_model { expected_rows, words_of }
+import ./screen_check { expect_true_screen }
+import ./screen_model { words_of }
 import ./timetable { Direction }
 
 with Autosave = Outbox(none)  // as with --no-save. saving.tests has games that are saved.
-
-const first_level_won = "{down}{down}10{up}41"
-
-type Player { app: App = App {}, session: ui.Session = ui.Session.new((80, 24)) }
-
-fn Player.on_level(level: Size) -> Player {
-  var player = Player { app: App { dialog: none } }
-  player.app.game.open_level(level)
-  player
-}
-
-fn Player.press(edit self, keys: Str) -> Frame {
-  @session.send_keys(keys, uses_alt: false)
-  @session.render((edit provider) => with ui.View = edit provider { show(edit @app) })
-}
-
-// Lets time pass with no key pressed. A session's own clock stands still while it's suspended.
-fn Player.pause(edit self, time: Duration, is_suspended: Bool = false) -> Frame {
-  sim.set_max_delay(0ms)
-  _ = tasks.sleep(time)
-  if not is_suspended { @session.advance(time) }
-  @press("")
-}
-
-fn frame_after(level: Size, keys: Str) -> Frame {
-  var player = Player.on_level(level)
-  player.press(keys)
-}
-
-fn screen_after(level: Size, keys: Str) -> Text { frame_after(level, keys).text() }
 
 test "the table has each direction's times at each stop" {
   screen = screen_after(2, "50{right}3")
@@ -57,31 +30,6 @@ test "the arrows choose a number, and other keys change it" {
 
 test "Left goes back to the departure, and [ takes 5 from it" {
   expect screen_after(2, "{right}{left}[").contains("Red   Mill   :55 ▸ Market :03 +0 :03")
-}
-
-// All that a key can change. `row` and `column` are the cursor's place in the table.
-data State {
-  level: Int,
-  timetable: Timetable,
-  row: Int,
-  column: Int,
-  followed: Int,
-  dialog: Dialog?,
-  has_quit: Bool,
-}
-
-fn Player.state(self) -> State {
-  game = @app.game
-  cursor = game.editor().cursor
-  State {
-    level: game.level_index,
-    timetable: game.editor().timetable,
-    row: cursor.service * 2 + Int(cursor.direction),
-    column: cursor.stop,
-    followed: game.attempts[game.level_index].followed,
-    dialog: @app.dialog,
-    has_quit: @session.has_quit(),
-  }
 }
 
 fn State.with_number(self, minutes: Minute) -> State {
@@ -184,8 +132,6 @@ test "a number typed after a pause has its own news, which another pause leaves 
 }
 
 const no_news = "Nobody arrives any sooner or later."
-
-fn news_in(frame: Frame) -> Text { frame.text().lines()[frame.rows - 2] }
 
 // When Red leaves Market on level 1, and when Blue does.
 fn Player.market_times(self) -> (Int, Int) {
@@ -477,19 +423,6 @@ test "quitting asks first, if there's anything to lose" {
   expect player.session.has_quit()
 }
 
-fn solution_keys(level: Size) -> Text {
-  var keys = ""
-  for service in levels.all[level].solution {
-    for timing in [service.out, service.back] {
-      keys.add("hhh{timing.departs}")
-      for wait in timing.waits { keys.add("l{wait}") }
-      keys.add("j")
-    }
-  }
-
-  keys
-}
-
 test "the whole game can be won from the keyboard" {
   var player = Player {}
   for level in 0..levels.all.size {
@@ -601,7 +534,6 @@ test "b changes nothing on the screen of a level that was never won" {
 const keys_near_a_win: List<Text> = [up, down, right, "+", "+", "-", "u", "r", "s", "b", "1", "4"]
 
 type KeyNearAWin = Size where it < keys_near_a_win.size
-type EarlyLevel = Size where it < 3
 
 test "whatever is pressed, b and the list give the first of the quickest wins on the screen" (
   level: EarlyLevel,
@@ -666,15 +598,6 @@ test "whatever is pressed, the screen tells the truth about the timetable" (
     expect screen.contains("\nEnter ") == is_won
   }
 }
-
-type LevelIndex = Size where it < levels.all.size
-
-// The game's keys other than the digits, and some that it has no use for.
-const other_keys: List<Text> = [up, down, left, right, back_tab, escape, "\x7f"].map(
-  key => Text(key)
-) + "hjkl+=-][urbsm?qn \t\rx".char_list().map(char => "{char}")
-
-type OtherKey = Size where it < other_keys.size
 
 test "after any other key, a number is as typed, and after a pause it's an edit of its own" (
   level: LevelIndex,
@@ -870,50 +793,6 @@ test "with too many buses, the routes that need a second are marked" {
   marked = frame_after(2, "15").runs().flat_map(row => row.filter(run => run.style == styles.bad))
   expect marked.any(run => run.text.contains("2 buses"))
   expect not marked.any(run => run.text.contains("1 bus"))
-}
-
-// Compares every word of the board with the model's, apart from the map. Anything that was cut off
-// or pushed off the screen is a difference too.
-fn expect_true_screen(game: Game, frame: Frame) {
-  rows = frame.text().lines().map(line => words_of(line)).filter(row => not row.is_empty())
-  timetable_row = rows.find("Timetable Round trip") else panic("there's no timetable")
-  title = rows[0].trim_prefix("{game.level_index + 1}. ")
-  (level, editor) = (game.level(), game.editor())
-  followed = game.attempts[game.level_index].followed
-  legs = level.trips(editor.timetable)[followed / 2][followed % 2].journey.legs.size
-  pairs_legs = legs > rows_for_legs(frame)
-  expect [Text(title)] + rows[timetable_row..rows.size - 1]
-    == expected_rows(level, editor.previous, editor.timetable, followed, pairs_legs)
-  expect rows[rows.size - 1].ends_with("q quit")
-  expect_true_colors(frame)
-}
-
-// In the table of residents, being late or delayed is red, and being in time or sooner is green.
-fn expect_true_colors(frame: Frame) {
-  for row in frame.runs() {
-    for run in row {
-      words = run.text.words().list()
-      if run.style == styles.good {
-        expect not words.any(word => word == "late" or word.starts_with("+"))
-      } else {
-        expect not words.has("early") and not run.text.contains("on time")
-      }
-
-      if words.has("late") { expect run.style == styles.bad }
-      if run.style == styles.bad { expect not words.any(word => word.starts_with("-")) }
-    }
-  }
-}
-
-// They lie between the followed trip's heading and the two rows for the news and the keys.
-fn rows_for_legs(frame: Frame) -> Int {
-  heading = frame.text().lines().find_where(line => line.contains(", due at "))
-    else panic("no trip is followed")
-  frame.rows - heading - 3
-}
-
-fn Player.change_to(edit self, timetable: Timetable) {
-  @app.game.change((edit editor, _) => editor.change_to(timetable))
 }
 
 fn Player.follow_every_trip(edit self) {
