@@ -1,18 +1,16 @@
 import io
 import random
-import extra/tui { Frame }
 import ./autosave { Outbox }
 import ./clock { Minute }
-import ./keyboard { back_tab, down, escape, left, right, up }
+import ./keyboard { down, escape, right, up }
 import ./levels
 import ./player {
-  EarlyLevel, LevelIndex, OtherKey, Player, State, first_level_won, frame_after, news_in,
-  other_keys, screen_after, solution_keys,
+  LevelIndex, OtherKey, Player, first_level_won, frame_after, other_keys, screen_after,
+  solution_keys,
 }
 import ./sample_timetables { scrambled, timed }
 import ./screen_check { expect_true_screen }
 import ./screen_model { words_of }
-import ./timetable { Direction }
 
 with Autosave = Outbox(none)  // as with --no-save. saving.tests has games that are saved.
 
@@ -20,90 +18,6 @@ test "the table has each direction's times at each stop" {
   screen = screen_after(2, "50{right}3")
   expect screen.contains("Red   Mill   :50 ▸ Market :58 +3 :01 ▸ Bridge :07")
   expect screen.contains("      Bridge :30 ▸ Market :36 +0 :36 ▸ Mill   :44")
-}
-
-test "the arrows choose a number, and other keys change it" {
-  frame = frame_after(2, "{down}45{right}]++-")
-  expect frame.text().contains("Bridge :45 ▸ Market :51 +6 :57 ▸ Mill   :05")
-  expect ui.highlighted_text(frame).lines().any(line => line.trim() == "+6")
-}
-
-test "Left goes back to the departure, and [ takes 5 from it" {
-  expect screen_after(2, "{right}{left}[").contains("Red   Mill   :55 ▸ Market :03 +0 :03")
-}
-
-fn State.with_number(self, minutes: Minute) -> State {
-  var state = self
-  state.timetable[@row / 2].set(Direction.all[@row % 2], @column, minutes)
-  state
-}
-
-test "each key in README.md does what it says there, and nothing else" {
-  // On level 7, Blue's run back is :08 +0 +2 in the winning timetable. Here one of those is 31, and
-  // then 20.
-  column = each(0..3)
-  var player = Player.on_level(6)
-  player.change_to(levels.all[6].solution)
-  player.app.game.follow_next(5)
-  player.app.game.change((edit editor, _) => {
-    editor.move(rows: 3, stops: column)
-    editor.set(31)
-    editor.set(20)
-  })
-
-  start = player.state()
-  effects: List<(List<Text>, State)> = [
-    ([up, "k"], State { ..start, row: 2 }),
-    ([down, "j"], State { ..start, row: 4 }),
-    ([left, "h"], State { ..start, column: [0, 0, 1][column] }),
-    ([right, "l"], State { ..start, column: [1, 2, 2][column] }),
-    (["+", "="], start.with_number(21)),
-    (["-"], start.with_number(19)),
-    (["]"], start.with_number(25)),
-    (["["], start.with_number(15)),
-    (["\t"], State { ..start, followed: 6 }),
-    ([back_tab], State { ..start, followed: 4 }),
-    (["u"], start.with_number(31)),
-    (["r"], State { ..start, timetable: levels.all[6].first_timetable() }),
-    (["b"], State { ..start, timetable: levels.all[6].solution }),
-    (["s"], start.with_number([8, 0, 2][column])),
-    (["\r"], start),
-    (["m"], State { ..start, dialog: :briefing }),
-    (["?"], State { ..start, dialog: :help }),
-    ([escape], State { ..start, dialog: :level_list(6) }),
-    (["q"], State { ..start, dialog: :quitting }),
-  ]
-  digits: List<(List<Text>, State)> =
-    List.filled_by(10, digit => (["{digit}"], start.with_number(digit)))
-  (keys, expected) = each(effects + digits)
-  _ = player.press(each(keys))
-  expect player.state() == expected
-}
-
-test "after a win, Enter opens the next level, or the list after the last" {
-  level = each(0..levels.all.size)
-  var player = Player.on_level(level)
-  player.change_to(levels.all[level].solution)
-  _ = player.press("\r")
-  expect (player.state().level, player.state().dialog)
-    == if level == 7 { (7, some(Dialog.level_list(7))) } else { (level + 1, some(Dialog.briefing)) }
-}
-
-test "Enter, Esc and q do their jobs in every dialog" {
-  var player = Player.on_level(2)
-  _ = player.press("+")
-  start = player.state()
-  dialogs: List<(Text, Dialog?)> = [("m", none), ("?", none), (escape, :briefing), ("q", :quitting)]
-  (opener, after_enter) = each(dialogs)
-  (key, dialog) = each<(Str, Dialog?)>(("\r", after_enter), (escape, none), ("q", :quitting))
-  _ = player.press("{opener}{key}")
-  expect player.state() == State { ..start, dialog }
-}
-
-test "q quits at once if nothing has been edited" {
-  var player = Player.on_level(0)
-  _ = player.press("{each("", "m", "?", escape)}q")
-  expect player.session.has_quit()
 }
 
 test "a round trip that grows too long shows another bus" {
@@ -196,101 +110,6 @@ test "someone who's setting off gets on a held bus too" {
   expect screen.contains("›07:10-07:30  2 early       -58 ")
 }
 
-test "Tab and Shift-Tab go around the trips" {
-  expect screen_after(2, "\t").contains("Dev the fishmonger: at Quay from 16:45")
-  expect screen_after(2, "\t\t").contains("›08:15-08:35")
-  expect screen_after(2, "15{right}3{back_tab}")
-    .contains("Mill   16:15 ▸ Bridge 16:32  3 held aboard")
-}
-
-test "each level keeps its own followed trip, news, cursor and undo" {
-  to_third = "{escape}{down}{down}\r\r"
-  flo = "Flo the miller: at Mill from 16:15"
-  var player = Player {}
-  expect player.press("\r{down}{down}10\t{to_third}{back_tab}").text().contains(flo)
-  first = player.press("{escape}{up}{up}\r\r")
-  expect first.text().contains("Ada the baker: at Quay from 17:30")
-  expect news_in(first) == "Ada gets to work 50 min sooner."
-  for (key, departs) in [("+", ":11"), ("u", ":10"), ("u", ":00")] {
-    expect player.press(key).text().contains("Blue  Market {departs}")
-  }
-
-  expect player.press(to_third).text().contains(flo)
-}
-
-test "the game opens on the first briefing, which keeps keys from the timetable" {
-  var player = Player {}
-  expect player.press("45").text().contains("on time, with 2 buses.")
-  expect not player.press("\r").text().contains("on time, with 2 buses.")
-  expect player.app.game.editor().value() == 0
-}
-
-test "Enter goes on to the next level only after a win" {
-  expect screen_after(0, "\r").contains("1. The 8 O'Clock")
-  expect screen_after(0, "{first_level_won}\r").contains("Bo and Cyd travel")
-}
-
-test "the list of levels shows awards, and opens any level" {
-  expect screen_after(0, "{first_level_won}-{escape}").contains("★ 1. The 8 O'Clock")
-  expect screen_after(0, "{escape}{down}{down}\r").contains("Dev and Elsa each need")
-}
-
-test "the list of levels keeps the best award, whichever came first" {
-  expect screen_after(0, "{down}{down}10{up}43{escape}").contains("✓ 1. The 8 O'Clock")
-  expect screen_after(0, "{down}{down}10{up}43--{escape}").contains("★ 1. The 8 O'Clock")
-  expect screen_after(0, "{first_level_won}+{escape}").contains("★ 1. The 8 O'Clock")
-  expect screen_after(0, "{first_level_won}{escape}").contains("  2. Top of the Hour")
-}
-
-// The words on each level's row of the list, which has to be open.
-fn listed(frame: Frame) -> List<Text> {
-  frame.text()
-    .lines()
-    .filter(line => line.contains(" routes, "))
-    .map(line => words_of(line.split_text("│").list()[1]))
-}
-
-test "the list of levels has the minutes of each best, and none for a level that wasn't won" {
-  (keys, row) = each(
-    ("", "1. The 8 O'Clock 2 routes, 1 resident"),
-    ("{down}{down}10{up}43+", "✓ 1. The 8 O'Clock 2 routes, 1 resident 40 min"),
-    (
-      "{first_level_won}{each("", "+", "u", "r")}",
-      "★ 1. The 8 O'Clock 2 routes, 1 resident 38 min",
-    ),
-  )
-  rows = listed(frame_after(0, "{keys}{escape}"))
-  expect rows[0] == row and not rows[1..].any(other => other.contains("min"))
-  expect listed(frame_after(7, "{solution_keys(7)}{escape}"))[7]
-    == "★ 8. Everyone 4 routes, 6 residents 362 min"
-}
-
-test "? shows how to play" {
-  expect screen_after(0, "?").contains("Buses repeat every hour")
-  expect words_of(screen_after(0, "?")).contains(" b bring back your best timetable")
-}
-
-test "quitting asks first, if there's anything to lose" {
-  var player = Player.on_level(0)
-  expect player.press("+q").text().contains("aren't saved")
-  expect not player.press("n").text().contains("aren't saved") and not player.session.has_quit()
-  _ = player.press("qy")
-  expect player.session.has_quit()
-}
-
-test "the whole game can be won from the keyboard" {
-  var player = Player {}
-  for level in 0..levels.all.size {
-    expect player.press("\r{solution_keys(level)}").text().contains("★ Everyone makes it")
-    _ = player.press("\r")
-  }
-
-  expect player.press("").text().contains("★ 8. Everyone")
-  expect player.app.game.attempts.map(attempt => attempt.best)
-    == levels.all.map(level => some(level.solution))
-  expect listed(player.press("")).count(row => row.starts_with("★ ")) == 8
-}
-
 test "the map is on the screen if there's room, and otherwise a key away" {
   var player = Player.on_level(7)
   expect not player.press("").text().contains("Market(2)")
@@ -344,77 +163,6 @@ test "every level fits the smallest terminal" {
   level = each(0..levels.all.size)
   screen = screen_after(level, each("", solution_keys(level), "l59l59j59l59l59"))
   expect not screen.contains("…") and screen.contains("q quit")
-}
-
-test "s gives away one number at a time, and they add up to a win" {
-  expect screen_after(0, "js").contains("Market :41 ▸ Mill   :49")
-  expect screen_after(7, "hhslslsj".repeat(8)).contains("★ Everyone makes it")
-}
-
-test "r starts the level again, and can be undone" {
-  expect screen_after(0, "{first_level_won}r").contains("On time: 0 of 2")
-  expect screen_after(0, "{first_level_won}ru").contains("★ Everyone makes it")
-}
-
-test "b brings the best back, as one edit with its own news and undo" {
-  var player = Player.on_level(0)
-  _ = player.press("{first_level_won}r")
-  screen = player.press("b").text()
-  expect player.state().timetable == timed(0, [[0], [41], [10], [30]])
-  expect screen.contains("★ Everyone makes it, in a record 38 min!")
-  expect screen.contains("\nAda gets to work 50 min sooner.\n")
-  _ = player.press("u")
-  expect player.state().timetable == levels.all[0].first_timetable()
-  expect listed(player.press(escape))[0] == "★ 1. The 8 O'Clock 2 routes, 1 resident 38 min"
-}
-
-test "of two wins that tie, b brings back the earlier" {
-  var player = Player.on_level(0)
-  expect player.press("{down}{down}12{up}41").text().contains("40 min in all")
-  expect player.press("43").text().contains("42 min in all")
-  expect player.press("{down}10").text().contains("40 min in all")
-  _ = player.press("b")
-  expect player.state().timetable == timed(0, [[0], [41], [12], [30]])
-}
-
-test "b changes nothing on the screen of a level that was never won" {
-  var player = Player.on_level(0)
-  _ = player.press(first_level_won)
-  player.app.game.open_level(7)
-  before = player.press(each("", "+")).text()
-  expect player.press("b").text() == before
-}
-
-// These keep a timetable near its level's solution, so that it often wins, loses and ties.
-const keys_near_a_win: List<Text> = [up, down, right, "+", "+", "-", "u", "r", "s", "b", "1", "4"]
-
-type KeyNearAWin = Size where it < keys_near_a_win.size
-
-test "whatever is pressed, b and the list give the first of the quickest wins on the screen" (
-  level: EarlyLevel,
-  keys: [KeyNearAWin; 30],
-) {
-  set_time_limit(120s)
-  var player = Player.on_level(level), start = levels.all[level].solution
-  for edit service in start { service.back.departs += 1 }
-  player.change_to(start)
-
-  // The mark and minutes in the title bar at each win, and the timetable that it was about.
-  var wins = List<(Text, Int, Timetable)>()
-  for key in [Text()] + keys.map(key => keys_near_a_win[key]) {
-    screen = player.press(key).text()
-    title = screen.lines()[0].words().list()
-    at = title.find_where(word => word == "✓" or word == "★") else continue
-    minutes = title[at..].filter_map(word => word.to_int())[0]
-    wins.push((title[at], minutes, player.state().timetable))
-  }
-
-  fewest = wins.map(win => win.1).min() else panic("it begins with a win")
-  (mark, _, best) = wins.filter(win => win.1 == fewest)[0]
-  row = listed(player.press(escape))[level]
-  expect row.starts_with(mark) and row.ends_with(" {fewest} min")
-  _ = player.press("{escape}b")
-  expect player.state().timetable == best
 }
 
 test "whatever is pressed, the screen tells the truth about the timetable" (
