@@ -6,6 +6,7 @@ import extra/tui { Frame }
 import ./dialog_view { Dialog }
 import ./keyboard { back_tab, down, escape, left, right, up }
 import ./levels
+import ./screen_check { expect_true_screen }
 import ./timetable { Timetable }
 import ./view { App }
 
@@ -32,6 +33,13 @@ pub fn Player.pause(edit self, time: Duration, is_suspended: Bool = false) -> Fr
 
 pub fn Player.change_to(edit self, timetable: Timetable) {
   @app.game.change((edit editor, _) => editor.change_to(timetable))
+}
+
+pub fn Player.follow_every_trip(edit self) {
+  for _ in 0..@app.game.level().residents.size * 2 {
+    frame = @press("\t")
+    expect_true_screen(@app.game, frame)
+  }
 }
 
 // All that a key can change. `row` and `column` are the cursor's place in the table.
@@ -93,3 +101,7 @@ pub type OtherKey = Size where it < other_keys.size
 
 pub type LevelIndex = Size where it < levels.all.size
 pub type EarlyLevel = Size where it < 3
+
+// Sizes of terminal that the game fits.
+pub type Columns = Int where 80 <= it <= 120
+pub type Rows = Int where 24 <= it <= 50
