@@ -42,6 +42,30 @@ fn expect_shown(game: HostProcess, texts: [Str]) {
   for text in texts { expect screen(game).contains(text) }
 }
 
+// Mends the disk, and checks when Red leaves Mill on level 1 at the next sitting.
+fn expect_saved_departure(minute: Int) {
+  set_disk_fault(:ok)
+  press(start_at(1), "\r", "Red Mill :{minute.zero_pad(2)}")
+}
+
+// Each way to leave a game. `y` does so only if the game is asking, or is about to.
+type Exit = q | y | ctrl_c | ctrl_z | sigterm | sigint | hangup | end_of_input | kill | power_cut
+
+fn leave(game: HostProcess, exit: Exit) {
+  match exit {
+    :q => game.type_text("q")
+    :y => game.type_text("y")
+    :ctrl_c => game.type_text(ctrl_c)
+    :ctrl_z => game.type_text(ctrl_z)
+    :sigterm => game.signal(:term)
+    :sigint => game.signal(:int)
+    :hangup => game.signal(:hup)
+    :end_of_input => game.close_input()
+    :kill => game.signal(:kill)
+    :power_cut => power_loss()
+  }
+}
+
 // Wins level 1 in 40 minutes, and quits at once without being asked.
 fn win_first_level() {
   game = start_at(1)
@@ -72,7 +96,7 @@ test "a best outlasts r, and then a kill or a power cut" {
     killed = start_at(1)
     killed.type_text("\r{down}41r")
     wait(each(1s, 2s))
-    if each(true, false) { killed.signal(:kill) } else { power_loss() }
+    leave(killed, each<Exit>(:kill, :power_cut))
 
     game = start_at(1)
     press(game, "\r", "Blue Market :00 ▸")
@@ -91,8 +115,6 @@ test "a best outlasts r, and then a kill or a power cut" {
   })
 }
 
-type End = ctrl_c | sigterm | hangup | end_of_input
-
 test "the open level and the last edit are kept, however the game is ended" {
   at_home(() => {
     game = start_at(1)
@@ -104,16 +126,18 @@ test "the open level and the last edit are kept, however the game is ended" {
 
     // On a slow disk, the game ends during the write.
     if each(false, true) { set_disk_fault(:slow(200ms)) }
-    end = each(End.all)
-    if end is :ctrl_c { game.type_text("53{ctrl_c}") } else { press(game, "53", "Church :53") }
-    match end {
-      :ctrl_c => {}
-      :sigterm => game.signal(:term)
-      :hangup => game.signal(:hup)
-      :end_of_input => game.close_input()
+    (exit, exit_code) =
+      each<(Exit, Int)>((:ctrl_c, 130), (:sigterm, 143), (:hangup, 129), (:end_of_input, 130))
+
+    // Only a key is sure to come after the digits, so the others wait until those have been read.
+    if exit is :ctrl_c {
+      game.type_text("53{ctrl_c}")
+    } else {
+      press(game, "53", "Church :53")
+      leave(game, exit)
     }
 
-    expect game.wait_for_exit(2s) == [130, 143, 129, 130][Int(end)]
+    expect game.wait_for_exit(2s) == exit_code
     set_disk_fault(:ok)
     press(start_at(8), "\r", "Red Church :53 ▸")
   })
@@ -210,7 +234,7 @@ test "a save has one game at a time, and other games play beside it" {
     games = [first, start_at(1, "--save other"), start_at(1, "--no-save")]
     for at, game in games { game.type_text("\r1{at}{ctrl_c}") }
     for game in games { expect game.wait_for_exit(1s) == 130 }
-    press(start_at(1), "\r", "Red Mill :10")
+    expect_saved_departure(10)
     press(start_at(1, "--save other"), "\r", "Red Mill :11")
   })
 }
@@ -235,8 +259,7 @@ test "q waits for a slow disk, and doesn't ask, even from a dialog" {
     set_disk_fault(:slow(1s))
     game.type_text("\r53{each("", "m", "?")}q")
     expect game.wait_for_exit(10s) == 0
-    set_disk_fault(:ok)
-    press(start_at(1), "\r", "Red Mill :53")
+    expect_saved_departure(53)
   })
 }
 
@@ -248,7 +271,7 @@ test "q tries a failed save again, and asks only if that fails too" {
     set_disk_fault(:ok)
     game.type_text(each("nq", "q", "y"))
     expect game.wait_for_exit(1s) == 0
-    press(start_at(1), "\r", "Red Mill :53")
+    expect_saved_departure(53)
   })
 }
 
@@ -317,8 +340,7 @@ test "a slow disk holds up no key, and the game says Not saved until it has caug
     expect screen(game).contains("Not saved")
     expect becomes_true(10s, () => not screen(game).contains("Not saved"))
     power_loss()
-    set_disk_fault(:ok)
-    press(start_at(1), "\r", "Red Mill :09")
+    expect_saved_departure(9)
   })
 }
 
@@ -362,8 +384,7 @@ test "q asks if the disk keeps it waiting, and the game still finishes the write
     press(game, "", "Your latest changes aren't saved.")
     game.type_text("y")
     expect game.wait_for_exit(1m) == 0
-    set_disk_fault(:ok)
-    press(start_at(1), "\r", "Red Mill :05")
+    expect_saved_departure(5)
   })
 }
 
@@ -403,11 +424,11 @@ test "whatever the disk does, each key at once shows what it does in a game with
   })
 }
 
-type Stop = kill | power_cut | ctrl_c | sigterm
+type SuddenExit = Exit where it is :kill | :power_cut | :ctrl_c | :sigterm
 
 test "however the disk does and the game ends, only the last second is lost without a warning" (
   steps: [(DiskIndex, Tenths); 5],
-  stop: Stop,
+  exit: SuddenExit,
 ) {
   set_time_limit(120s)
   at_home(() => {
@@ -422,12 +443,7 @@ test "however the disk does and the game ends, only the last second is lost with
     }
 
     is_warned = screen(game).contains("Not saved")
-    match stop {
-      :kill => game.signal(:kill)
-      :power_cut => power_loss()
-      :ctrl_c => game.type_text(ctrl_c)
-      :sigterm => game.signal(:term)
-    }
+    leave(game, exit)
 
     // After Ctrl-C, the game waits for as long as the disk is hung.
     _ = game.wait_for_exit(1m)
@@ -440,7 +456,7 @@ test "however the disk does and the game ends, only the last second is lost with
         .first_where(minute => screen(next).contains("Red Mill :0{minute}"))
       else panic("Red never left at that minute")
     if not is_warned { expect steps[kept..].sum(step => step.1) <= 10 }
-    if stop is :ctrl_c | :sigterm and not game.terminal_output().contains("Not saved") {
+    if exit is :ctrl_c | :sigterm and not game.terminal_output().contains("Not saved") {
       expect kept == steps.size
     }
   })
@@ -456,8 +472,7 @@ test "a change is saved before Ctrl-Z suspends the game" {
     game.type_text("\r5{ctrl_z}")
     expect becomes_true(2s, () => has_left_board(game))
     power_loss()
-    set_disk_fault(:ok)
-    press(start_at(1), "\r", "Red Mill :05")
+    expect_saved_departure(5)
   })
 }
 
@@ -481,11 +496,6 @@ fn two_slow_changes(sync: Duration) -> HostProcess {
   }
 
   game
-}
-
-fn expect_saved_departure(minute: Int) {
-  set_disk_fault(:ok)
-  press(start_at(1), "\r", "Red Mill :{minute.zero_pad(2)}")
 }
 
 test "Ctrl-Z says Not saved while it waits for the disk, and as it suspends the game" {
@@ -581,8 +591,8 @@ test "q says Not saved while it waits for the disk" {
 test "keys that come while q or Ctrl-Z waits for the disk change nothing" {
   at_home(() => {
     game = two_slow_changes(1s)
-    way = each("q", ctrl_z)
-    game.type_text(way)
+    exit = each<Exit>(:q, :ctrl_z)
+    leave(game, exit)
     for key in ["n", "+", "ls 41\r", "q", ctrl_z] {
       game.type_text(key)
       wait(200ms)
@@ -590,7 +600,7 @@ test "keys that come while q or Ctrl-Z waits for the disk change nothing" {
     }
 
     expect becomes_true(4s, () => has_left_board(game))
-    if way == ctrl_z {
+    if exit is :ctrl_z {
       press(game, "", "Red Mill :02")
       game.type_text("q")
     }
@@ -654,29 +664,17 @@ test "the question on quitting says so once everything is saved, and stays open"
   })
 }
 
-type Leave = q | y | ctrl_c | ctrl_z | sigterm | sigint | hangup | end_of_input
-
-fn leave(game: HostProcess, way: Leave) {
-  match way {
-    :q => game.type_text("q")
-    :y => game.type_text("y")
-    :ctrl_c => game.type_text(ctrl_c)
-    :ctrl_z => game.type_text(ctrl_z)
-    :sigterm => game.signal(:term)
-    :sigint => game.signal(:int)
-    :hangup => game.signal(:hup)
-    :end_of_input => game.close_input()
-  }
-}
-
 // Some are before the notice is due, and some are after the game has stopped waiting.
-const gaps = [100ms, 300ms, 800ms, 2s, 4s, 6s]
+const delays = [100ms, 300ms, 800ms, 2s, 4s, 6s]
 
-type Gap = Size where it < gaps.size
+type DelayIndex = Size where it < delays.size
+
+// These give the game a chance to warn.
+type GentleExit = Exit where it is not :kill | :power_cut
 
 test "however a game is left, and left again, it warns of what it may lose and of nothing else" (
   disk: DiskIndex,
-  steps: [(Leave, Gap); 3],
+  steps: [(GentleExit, DelayIndex); 3],
 ) {
   set_time_limit(120s)
   at_home(() => {
@@ -687,10 +685,10 @@ test "however a game is left, and left again, it warns of what it may lose and o
     wait(100ms)
 
     var age = 100ms
-    for (way, gap) in steps[..each(1..=3)] {
-      if game.exit_code() is none { leave(game, way) }
-      wait(gaps[gap])
-      age += gaps[gap]
+    for (exit, delay) in steps[..each(1..=3)] {
+      if game.exit_code() is none { leave(game, exit) }
+      wait(delays[delay])
+      age += delays[delay]
     }
 
     (exit_code, lines) = (game.exit_code(), lines_left(game))
@@ -716,7 +714,7 @@ test "however a game is left, and left again, it warns of what it may lose and o
 }
 
 test "whatever the disk does meanwhile, the question on quitting is true" (
-  steps: [(DiskIndex, Bool, Gap); 3],
+  steps: [(DiskIndex, Bool, DelayIndex); 3],
 ) {
   set_time_limit(120s)
   at_home(() => {
@@ -724,12 +722,12 @@ test "whatever the disk does meanwhile, the question on quitting is true" (
     set_disk_fault(each<DiskFault>(:stalled(usual_folder), :full))
     game.type_text("\r+q")
     wait(6s)
-    for (disk, presses_q, gap) in steps {
+    for (disk, presses_q, delay) in steps {
       set_disk_fault(disks[disk], optional: true)
       if presses_q { game.type_text("q") }
 
       // The title bar has a second in which to warn of a write that has just been asked for.
-      wait(1s + gaps[gap])
+      wait(1s + delays[delay])
       if game.exit_code() is not none { return }
       shown = screen(game)
       expect shown.contains("Your latest changes aren't saved.") == shown.contains("Not saved")
