@@ -22,6 +22,9 @@ fn start(words: [Text]) -> Sitting {
 
 fn resume(save: Str) -> Sitting { start(["{program()}", "--save", Text(save)]) }
 
+// "Not saved" comes straight after the level's title, so blanks there mean that it has gone.
+fn wait_for_notice_to_go(edit game: Sitting) { game.press("", "O'Clock           ") }
+
 fn type_while_slow(calls: Str) {
   var game = start(slowed(calls, calls, 2s))
   for (keys, shown) in [
@@ -36,7 +39,7 @@ fn type_while_slow(calls: Str) {
 
   game.press("", "Ada gets home 49 min sooner.")
   game.press("", "Not saved")
-  game.press("", "O'Clock           ")
+  wait_for_notice_to_go(edit game)
   game.terminal.add("q".bytes)
   game.expect_exit(0)
 
@@ -74,7 +77,7 @@ fn suspend_while_slow() {
   game.press("", "Stopped")
   game.press("", "connection: Not saved yet")
   game.press("fg; exit\r", "O'Clock  Not saved")
-  game.press("", "O'Clock           ")
+  wait_for_notice_to_go(edit game)
   game.press("q", "connection: Everything is saved now.")
   game.expect_exit(0)
   expect_both_changes("suspended")
@@ -87,8 +90,7 @@ fn terminate_while_slow() {
   game.press("", "Not saved", limit: 2s)
 
   // While it's traced, the runtime can swallow the SIGTERM that it sends itself, and then exits
-  // with
-  // 143. run.stet checks that it's the signal itself when it isn't traced.
+  // with 143. run.stet checks that it's the signal itself when it isn't traced.
   ending = game.wait_for_end()
   if ending is not :killed(15) | :exited(143) { panic("it ended as {ending}") }
 
