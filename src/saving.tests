@@ -1,77 +1,19 @@
 // These tests run the real main from one sitting to the next, on a simulated machine.
 import unix { SignalKind }
-import extra/tui
 import server/scenarios {
   CommandResult, DiskFault, HostProcess, becomes_true, consistently, main_host, power_loss,
-  read_file, run_command, set_disk_fault, start_command, wait, write_file,
+  read_file, run_command, set_disk_fault, wait, write_file,
 }
 import ./keyboard { ctrl_c, ctrl_z, down, escape, up }
 import ./main
-import ./screen_model { words_of }
+import ./simulated_game {
+  DelayIndex, DiskIndex, Exit, Tenths, at_home, changes_to_disk, delays, disks,
+  expect_saved_departure, expect_shown, given_up_line, has_left_board, leave, lines_left, press,
+  saved_line, screen, start_at, two_slow_changes, usual_folder, usual_save, waiting_line,
+  win_first_level,
+}
 
 with scenarios
-
-const usual_folder = "/home/ada/.local/state/connection"
-const usual_save = "{usual_folder}/save.json"
-
-fn at_home(scene: fn()) {
-  scenarios.run(main.main, autostart: false, settings: ["HOME=/home/ada"], scene)
-}
-
-fn screen(game: HostProcess) -> Text {
-  var pane = tui.Pane.new(80, 24, 0)
-  _ = pane.push(game.terminal_output().bytes)
-  pane.frame(0).text().lines().map(line => words_of(line)).join("\n")
-}
-
-// Types the keys, and gives the screen a second to show the text.
-fn press(game: HostProcess, keys: Str, expected: Str) {
-  game.type_text(keys)
-  _ = becomes_true(1s, () => screen(game).contains(expected))
-  expect screen(game).contains(expected)
-}
-
-// Starts a game, which has to open at this level's briefing.
-fn start_at(level: Int, options: Str = "") -> HostProcess {
-  game = start_command(options, has_terminal: true)
-  press(game, "", "╭ {level}. ")
-  game
-}
-
-fn expect_shown(game: HostProcess, texts: [Str]) {
-  for text in texts { expect screen(game).contains(text) }
-}
-
-// Mends the disk, and checks when Red leaves Mill on level 1 at the next sitting.
-fn expect_saved_departure(minute: Int) {
-  set_disk_fault(:ok)
-  press(start_at(1), "\r", "Red Mill :{minute.zero_pad(2)}")
-}
-
-// Each way to leave a game. `y` does so only if the game is asking, or is about to.
-type Exit = q | y | ctrl_c | ctrl_z | sigterm | sigint | hangup | end_of_input | kill | power_cut
-
-fn leave(game: HostProcess, exit: Exit) {
-  match exit {
-    :q => game.type_text("q")
-    :y => game.type_text("y")
-    :ctrl_c => game.type_text(ctrl_c)
-    :ctrl_z => game.type_text(ctrl_z)
-    :sigterm => game.signal(:term)
-    :sigint => game.signal(:int)
-    :hangup => game.signal(:hup)
-    :end_of_input => game.close_input()
-    :kill => game.signal(:kill)
-    :power_cut => power_loss()
-  }
-}
-
-// Wins level 1 in 40 minutes, and quits at once without being asked.
-fn win_first_level() {
-  game = start_at(1)
-  game.type_text("\r{down}{down}10{up}43q")
-  expect game.wait_for_exit(1s) == 0
-}
 
 test "a win is there at the next sitting, without its news or undo" {
   at_home(() => {
@@ -201,8 +143,6 @@ test "--save needs no HOME, and leaves just the save and its lock" {
     )
   })
 }
-
-fn changes_to_disk() -> Int { main_host().edit_disk(disk => disk.changes_tried) }
 
 test "--no-save reads and writes nothing, and q asks first" {
   at_home(() => {
@@ -388,21 +328,6 @@ test "q asks if the disk keeps it waiting, and the game still finishes the write
   })
 }
 
-// `slow` delays just the syncs, and `stalled` holds up every call until the disk changes.
-const disks: List<DiskFault> = [
-  :ok,
-  :ok,
-  :slow(150ms),
-  :slow(400ms),
-  :slow(2s),
-  :stalled(usual_folder),
-  :full,
-  :error,
-]
-
-type DiskIndex = Size where it < disks.size
-type Tenths = Int where 1 <= it <= 12
-
 const playing_keys: List<Text> = [up, down, "+", "]", "0", "1", "4", "u", "r", "s", "b", "\t", "m"]
 
 type PlayingKey = Size where it < playing_keys.size
@@ -462,9 +387,6 @@ test "however the disk does and the game ends, only the last second is lost with
   })
 }
 
-// That's all that Ctrl-Z does here, since a simulated game goes on as if `fg` came soon after.
-fn has_left_board(game: HostProcess) -> Bool { game.terminal_output().contains("\x1b[?1049l") }
-
 test "a change is saved before Ctrl-Z suspends the game" {
   at_home(() => {
     game = start_at(1)
@@ -474,28 +396,6 @@ test "a change is saved before Ctrl-Z suspends the game" {
     power_loss()
     expect_saved_departure(5)
   })
-}
-
-// The lines on standard error, which a real terminal shows only once the board is gone.
-fn lines_left(game: HostProcess) -> List<Text> {
-  if has_left_board(game) { game.stderr().lines().map(line => Text(line)) } else { [] }
-}
-
-const waiting_line = "connection: Not saved yet, since the disk is slow."
-const given_up_line = "connection: Not saved: the disk took too long."
-const saved_line = "connection: Everything is saved now."
-
-// Presses + twice, and returns 0.2 seconds after the first.
-fn two_slow_changes(sync: Duration) -> HostProcess {
-  game = start_at(1)
-  press(game, "\r", "Red Mill :00")
-  set_disk_fault(:slow(sync))
-  for _ in 0..2 {
-    game.type_text("+")
-    wait(100ms)
-  }
-
-  game
 }
 
 test "Ctrl-Z says Not saved while it waits for the disk, and as it suspends the game" {
@@ -663,11 +563,6 @@ test "the question on quitting says so once everything is saved, and stays open"
     }
   })
 }
-
-// Some are before the notice is due, and some are after the game has stopped waiting.
-const delays = [100ms, 300ms, 800ms, 2s, 4s, 6s]
-
-type DelayIndex = Size where it < delays.size
 
 // These give the game a chance to warn.
 type GentleExit = Exit where it is not :kill | :power_cut
