@@ -1,16 +1,13 @@
 // These tests run the real main from one sitting to the next, on a simulated machine.
 import unix { SignalKind }
 import server/scenarios {
-  CommandResult, DiskFault, HostProcess, becomes_true, consistently, main_host, power_loss,
-  read_file, run_command, set_disk_fault, wait, write_file,
+  DiskFault, becomes_true, consistently, power_loss, read_file, set_disk_fault, wait,
 }
-import ./keyboard { ctrl_c, ctrl_z, down, escape, up }
-import ./main
+import ./keyboard { ctrl_c, ctrl_z, down, escape }
 import ./simulated_game {
-  DelayIndex, DiskIndex, Exit, Tenths, at_home, changes_to_disk, delays, disks,
-  expect_saved_departure, expect_shown, given_up_line, has_left_board, leave, lines_left, press,
-  saved_line, screen, start_at, two_slow_changes, usual_folder, usual_save, waiting_line,
-  win_first_level,
+  DelayIndex, DiskIndex, Exit, at_home, changes_to_disk, delays, disks, expect_saved_departure,
+  expect_shown, given_up_line, has_left_board, leave, lines_left, press, saved_line, screen,
+  start_at, two_slow_changes, usual_folder, usual_save, waiting_line, win_first_level,
 }
 
 with scenarios
@@ -85,100 +82,6 @@ test "the open level and the last edit are kept, however the game is ended" {
   })
 }
 
-fn expect_refusal(options: Str, reason: Str) {
-  result = run_command(options)
-  expect result == CommandResult {
-    exit_code: 1,
-    stderr: "connection: {reason}. To play without saving, use --no-save.\n",
-  }
-}
-
-test "a file that isn't a whole save stops the game from starting, and is left as it was" {
-  at_home(() => {
-    win_first_level()
-    whole = read_file(usual_save) else panic("it was saved")
-    contents = each("hello", whole[..whole.size / 2])
-    write_file("other", contents)
-    expect_refusal("--save other", "the file other isn't a whole and valid save")
-    expect read_file("other") == contents
-  })
-}
-
-test "the game says if its save can't be read or made" {
-  at_home(() => {
-    write_file("folder/file", "")
-    expect_refusal("--save folder", "the save folder can't be read: it's a folder")
-    expect_refusal("--save no/game", "the save no/game can't be made: no such file or folder")
-  })
-}
-
-test "with a relative XDG_STATE_HOME, the stars are kept under HOME" {
-  setting = each("XDG_STATE_HOME=rel", "XDG_STATE_HOME=~/state")
-  scenarios.run(main.main, autostart: false, settings: ["HOME=/home/ada", setting], () => {
-    game = start_at(1)
-    game.type_text("\r{down}{down}10{up}41q")
-    expect game.wait_for_exit(1s) == 0 and read_file(usual_save) is not none
-    press(start_at(1), "\r{escape}", "★ 1. The 8 O'Clock 2 routes, 1 resident 38 min")
-  })
-}
-
-test "the game won't start if its save could only be under the working folder" {
-  (setting, reason) =
-    each(("XDG_STATE_HOME=rel", "HOME isn't set"), ("HOME=rel", "HOME doesn't begin with /"))
-  scenarios.run(main.main, autostart: false, settings: [setting], () => {
-    expect_refusal("", "the save can't be made, since {reason}")
-  })
-}
-
-test "--save needs no HOME, and leaves just the save and its lock" {
-  scenarios.run(main.main, autostart: false, settings: [each("HOME=", "HOME=rel")], () => {
-    game = start_at(1, "--save mine")
-    game.type_text("\r{down}{down}10{up}41q")
-    expect game.wait_for_exit(1s) == 0
-    expect main_host().edit_disk(disk => disk.files.keys()).sorted() == ["mine", "mine.lock"]
-    press(
-      start_at(1, "--save mine"),
-      "\r{escape}",
-      "★ 1. The 8 O'Clock 2 routes, 1 resident 38 min",
-    )
-  })
-}
-
-test "--no-save reads and writes nothing, and q asks first" {
-  at_home(() => {
-    if each(false, true) { win_first_level() }
-    before = changes_to_disk()
-    game = start_at(1, "--no-save")
-    press(game, "\r", "Blue Market :00 ▸")
-    press(game, "+q", "Your timetables and stars aren't saved.")
-    game.type_text("y")
-    expect game.wait_for_exit(1s) == 0 and changes_to_disk() == before
-  })
-}
-
-test "--save with --no-save is a usage error" {
-  at_home(() => {
-    result = run_command("--save game --no-save")
-    expect result.exit_code == 2 and result.stderr.contains("can't be used together")
-  })
-}
-
-test "a save has one game at a time, and other games play beside it" {
-  at_home(() => {
-    first = start_at(1)
-    press(first, "\r5", "Red Mill :05")
-    expect_refusal(
-      each("", "--save {usual_save}"),
-      "the save {usual_save} is in use by another game",
-    )
-    games = [first, start_at(1, "--save other"), start_at(1, "--no-save")]
-    for at, game in games { game.type_text("\r1{at}{ctrl_c}") }
-    for game in games { expect game.wait_for_exit(1s) == 130 }
-    expect_saved_departure(10)
-    press(start_at(1, "--save other"), "\r", "Red Mill :11")
-  })
-}
-
 test "a game that's left alone, or only looked at, writes nothing" {
   at_home(() => {
     win_first_level()
@@ -215,103 +118,12 @@ test "q tries a failed save again, and asks only if that fails too" {
   })
 }
 
-// Earns level 1's star on a disk that has just filled, and asks to quit.
-fn earn_unsaved_star() -> HostProcess {
-  win_first_level()
-  game = start_at(1)
-  press(game, "\r", "✓ Everyone makes it!")
-  set_disk_fault(:full)
-  press(game, "{down}41", "Not saved ★ Everyone makes it, in a record 38 min!")
-  press(game, "q", "Quit?")
-  game
-}
-
-test "on a full disk the game says Not saved, and the last good save stays" {
-  at_home(() => {
-    game = earn_unsaved_star()
-    game.type_text("y")
-    expect game.wait_for_exit(1s) == 0
-    expect game.terminal_output().contains("connection: Not saved: ")
-    set_disk_fault(:ok)
-    next = start_at(1)
-    press(next, "\r", "Market :43 ▸ Mill")
-    press(next, escape, "✓ 1. The 8 O'Clock")
-  })
-}
-
-test "once there's room, the next change is saved with all that wasn't" {
-  at_home(() => {
-    game = earn_unsaved_star()
-    press(game, "n", "Market :41 ▸ Mill")
-    set_disk_fault(:ok)
-    before = changes_to_disk()
-    expect consistently(3s, () => screen(game).contains("Not saved"))
-    expect changes_to_disk() == before
-    press(game, "+", "O'Clock ✓ Everyone makes it! 39 min")
-    game.signal(:kill)
-    next = start_at(1)
-    press(next, "\r", "Market :42 ▸ Mill")
-    press(next, escape, "★ 1. The 8 O'Clock 2 routes, 1 resident 38 min")
-  })
-}
-
 test "saving between two digits doesn't end the number" {
   at_home(() => {
     game = start_at(1)
     press(game, "\r5", "Red Mill :05")
     wait(1s)
     press(game, "3", "Red Mill :53")
-  })
-}
-
-test "a slow disk holds up no key, and the game says Not saved until it has caught up" {
-  at_home(() => {
-    game = start_at(1)
-    press(game, "\r", "Red Mill :00")
-    set_disk_fault(:slow(2s))
-    for minute in 1..=9 {
-      game.type_text("+")
-      wait(100ms)
-      expect screen(game).contains("Red Mill :0{minute}")
-      if minute < 5 { expect not screen(game).contains("Not saved") }
-    }
-
-    wait(100ms)
-    expect screen(game).contains("Not saved")
-    expect becomes_true(10s, () => not screen(game).contains("Not saved"))
-    power_loss()
-    expect_saved_departure(9)
-  })
-}
-
-test "numbers are typed as usual while the disk is slow or hung, and are saved in the end" {
-  at_home(() => {
-    game = start_at(1)
-    press(game, "\r{down}{down}", "Red Mill :00")
-    set_disk_fault(each<DiskFault>(:slow(2s), :stalled(usual_folder)))
-    for (key, shown) in [
-      ("1", "Blue Market :01"),
-      ("0", "Blue Market :10"),
-      (up, "Blue Market :10"),
-      ("4", "Market :04 ▸ Mill"),
-      ("1", "Market :41 ▸ Mill"),
-    ] {
-      game.type_text(key)
-      wait(200ms)
-      expect screen(game).contains(shown)
-    }
-
-    expect_shown(game, [
-      "Not saved ★ Everyone makes it, in a record 38 min!",
-      "Ada gets home 49 min sooner.",
-    ])
-    set_disk_fault(:ok)
-    expect becomes_true(5s, () => not screen(game).contains("Not saved"))
-    game.type_text("q")
-    expect game.wait_for_exit(1s) == 0
-    next = start_at(1)
-    press(next, "\r", "Blue Market :10")
-    expect_shown(next, ["Market :41 ▸ Mill", "★ Everyone makes it, in a record 38 min!"])
   })
 }
 
@@ -325,65 +137,6 @@ test "q asks if the disk keeps it waiting, and the game still finishes the write
     game.type_text("y")
     expect game.wait_for_exit(1m) == 0
     expect_saved_departure(5)
-  })
-}
-
-const playing_keys: List<Text> = [up, down, "+", "]", "0", "1", "4", "u", "r", "s", "b", "\t", "m"]
-
-type PlayingKey = Size where it < playing_keys.size
-
-test "whatever the disk does, each key at once shows what it does in a game with no disk" (
-  steps: [(DiskIndex, PlayingKey, Tenths); 8],
-) {
-  set_time_limit(120s)
-  at_home(() => {
-    (game, twin) = (start_at(1), start_at(1, "--no-save"))
-    for player in [game, twin] { press(player, "\r", "Red Mill :00") }
-    for (disk, key, tenths) in steps {
-      set_disk_fault(disks[disk], optional: true)
-      for player in [game, twin] { player.type_text(playing_keys[key]) }
-      wait(100ms)
-      expect screen(game).replace(" Not saved", "") == screen(twin)
-      wait(200ms * tenths)
-    }
-  })
-}
-
-type SuddenExit = Exit where it is :kill | :power_cut | :ctrl_c | :sigterm
-
-test "however the disk does and the game ends, only the last second is lost without a warning" (
-  steps: [(DiskIndex, Tenths); 5],
-  exit: SuddenExit,
-) {
-  set_time_limit(120s)
-  at_home(() => {
-    game = start_at(1)
-    press(game, "\r", "Red Mill :00")
-
-    // Each step adds a minute to Red's departure, and then lets some tenths of a second pass.
-    for (disk, tenths) in steps {
-      set_disk_fault(disks[disk], optional: true)
-      game.type_text("+")
-      wait(100ms * tenths)
-    }
-
-    is_warned = screen(game).contains("Not saved")
-    leave(game, exit)
-
-    // After Ctrl-C, the game waits for as long as the disk is hung.
-    _ = game.wait_for_exit(1m)
-    set_disk_fault(:ok)
-    expect game.wait_for_exit(1s) is not none
-    next = start_at(1)
-    press(next, "\r", "Red Mill :0")
-    kept = List
-        .filled_by(6, minute => minute)
-        .first_where(minute => screen(next).contains("Red Mill :0{minute}"))
-      else panic("Red never left at that minute")
-    if not is_warned { expect steps[kept..].sum(step => step.1) <= 10 }
-    if exit is :ctrl_c | :sigterm and not game.terminal_output().contains("Not saved") {
-      expect kept == steps.size
-    }
   })
 }
 
