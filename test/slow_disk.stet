@@ -1,5 +1,5 @@
 // Plays the built program, PROGRAM, while strace delays its system calls as a slow disk would. The
-// limits here leave room for a busy machine, and src/saving.tests has the exact ones.
+// limits here leave room for a busy machine, and src/saving_*.tests have the exact ones.
 import exec
 import io
 import settings
