@@ -7,6 +7,7 @@ import ./dialog_view { Dialog }
 import ./fleet
 import ./game { Game }
 import ./journey_view
+import ./layout { Layout }
 import ./leaving_view { Leaving }
 import ./level { Award, Level }
 import ./map_view
@@ -18,9 +19,6 @@ import ./timetable_view
 
 const min_columns = 80
 const min_rows = 24
-
-// The title bar, three headings, the news and the keys.
-const fixed_rows = 6
 
 pub data App { game: Game = Game(), dialog: Dialog? = :briefing, leaving: Leaving? = none }
 
@@ -67,22 +65,12 @@ fn save_notice() {
   if Autosave.status() is :not_saved { ui.label(" Not saved ", style: styles.alarm) }
 }
 
-// Rows that are left over go to the map, and then to gaps between the parts. The layout depends
-// only on the level, so nothing jumps about during an edit.
 fn board(game: Game, rows: Size) {
   level = game.level()
-  routes = level.solution.size
-  free_rows = rows - fixed_rows - routes * 2 - level.residents.size
-  long_journey = routes + level.footpaths.size
-  has_map = free_rows - long_journey > map_view.height(level)
-  map_rows = if has_map { map_view.height(level) + 1 } else { 0 }
-  gaps = if has_map { 4 } else { 3 }
-  has_gaps = free_rows - long_journey - map_rows >= gaps
-  leg_rows = free_rows - map_rows - if has_gaps { gaps } else { 0 }
-
-  ui.column(gap: if has_gaps { 1 } else { 0 }, () => {
+  layout = Layout(level, rows)
+  ui.column(gap: if layout.has_gaps { 1 } else { 0 }, () => {
     title_bar(game)
-    if has_map {
+    if layout.has_map {
       ui.column(() => {
         styles.heading([(0, map_view.legend)])
         map_view.show(level)
@@ -91,7 +79,7 @@ fn board(game: Game, rows: Size) {
 
     ui.column(() => timetable_view.show(game.editor(), level))
     ui.column(() => residents_view.show(game))
-    ui.column(() => journey_view.show(game, leg_rows))
+    ui.column(() => journey_view.show(game, layout.leg_rows))
   })
 
   ui.spacer()
