@@ -36,7 +36,12 @@ pub fn take_key(edit app: App, event: tui.Event) -> Bool {
   true
 }
 
-pub fn leave_if_ready(edit app: App) {
+// While `q` or Ctrl-Z is waiting, this looks at the disk again on a timer.
+pub fn keep_trying(edit app: App) {
+  if app.leaving is not none and ui.every("leaving", 20ms) { leave_if_ready(edit app) }
+}
+
+fn leave_if_ready(edit app: App) {
   Leaving { way, deadline } = app.leaving else return
   if Autosave.is_busy() and Clock.monotonic() < deadline { return }
   app.leaving = none

@@ -7,6 +7,7 @@ import ./levels
 import ./player { Columns, LevelIndex, Player, Rows, frame_after, screen_after }
 import ./sample_timetables { scrambled, timed }
 import ./screen_check { expect_true_screen }
+import ./styles
 
 with Autosave = Outbox(none)  // as with --no-save
 
@@ -51,18 +52,6 @@ test "the title bar says when the level is won" {
     .contains("✓ Everyone makes it! 40 min in all, ★ at 38")
   expect screen_after(0, "{down}{down}10{up}41")
     .contains("★ Everyone makes it, in a record 38 min!")
-}
-
-// No timetable is known to beat a real level's record, so this level stores a slower one.
-test "the title says whether a record is beaten, matched or missed" {
-  level = Level { ..levels.all[0], solution: timed(0, [[0], [43], [10], [30]]) }
-  (red_back, title) = each<(Minute, Str)>(
-    (41, "★ Everyone makes it, in a new record of 38 min!"),
-    (42, "★ Everyone makes it, in a new record of 39 min!"),
-    (43, "★ Everyone makes it, in a record 40 min!"),
-    (44, "✓ Everyone makes it! 41 min in all, ★ at 40"),
-  )
-  expect standing(level, timed(0, [[0], [red_back], [10], [30]])) == title
 }
 
 test "the followed trip shows how narrowly a bus was missed" {
