@@ -21,11 +21,7 @@ pub fn show(dialog: Dialog, edit game: Game) -> Dialog? {
         :briefing => briefing(game)
         :level_list(selected) => next = level_list(selected, edit game)
         :help => help()
-        :quitting => {
-          ui.text(at_stake(Autosave.status()))
-          if ui.is_pressed(:char('y'), help: "quit") { ui.quit() }
-          if ui.is_pressed(:char('n'), help: "keep playing") { next = none }
-        }
+        :quitting => next = quitting()
       }
 
       if dialog is :briefing | :help and ui.is_pressed(:enter, help: "play") { next = none }
@@ -35,12 +31,6 @@ pub fn show(dialog: Dialog, edit game: Game) -> Dialog? {
   })
 
   next
-}
-
-table at_stake(status: Status) -> Str {
-  :off                  => "Your timetables and stars aren't saved."
-  :saving or :not_saved => "Your latest changes aren't saved."
-  :saved                => "Everything is saved now."
 }
 
 fn title(dialog: Dialog, game: Game) -> Text {
@@ -112,4 +102,16 @@ fn help() {
       ui.styled_text([span(key.pad_end(16), strong), span(effect, muted)])
     }
   })
+}
+
+table at_stake(status: Status) -> Str {
+  :off                  => "Your timetables and stars aren't saved."
+  :saving or :not_saved => "Your latest changes aren't saved."
+  :saved                => "Everything is saved now."
+}
+
+fn quitting() -> Dialog? {
+  ui.text(at_stake(Autosave.status()))
+  if ui.is_pressed(:char('y'), help: "quit") { ui.quit() }
+  if ui.is_pressed(:char('n'), help: "keep playing") { none } else { :quitting }
 }

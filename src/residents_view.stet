@@ -6,15 +6,30 @@ import ./game { Game }
 import ./level { Trip }
 import ./styles { bad, followed, good, heading, muted, rain_style, span, strong }
 
+// A row has a resident's name and stops, and then each of their trips.
+const name_width = 5
+const stops_width = 13
+
+// A trip has a mark if it's followed, its times, how it went, its rain and what the last edit did.
+const mark_width = "›".char_count()
+const times_width = "08:00-08:25".size
+const verdict_width = 9
+const rain_width = 5
+const change_width = 5
+const trip_width = mark_width + times_width + verdict_width + rain_width + change_width
+
 pub fn show(game: Game) {
   level = game.level()
   trips = level.trips(game.editor().timetable)
   earlier = level.trips(game.editor().previous else game.editor().timetable)
-  heading([(0, "Residents"), (18, "To work"), (49, "Home again")])
+
+  // A heading's space goes above the mark, so its title begins above the trip's times.
+  first_trip = name_width + stops_width
+  heading([(0, "Residents"), (first_trip, "To work"), (first_trip + trip_width, "Home again")])
   for at, resident in level.residents {
     var cells = [
-      span(resident.name.pad_end(5), strong),
-      span("{resident.home.title}-{resident.work.title}".pad_end(13), muted),
+      span(resident.name.pad_end(name_width), strong),
+      span("{resident.home.title}-{resident.work.title}".pad_end(stops_width), muted),
     ].list()
     for way, trip in trips[at] {
       cells.append(trip_cells(trip, earlier[at][way], is_followed: game.followed() == (at, way)))
@@ -42,8 +57,8 @@ fn trip_cells(trip: Trip, earlier: Trip, is_followed: Bool) -> List<Run> {
   [
     span(if is_followed { "›" } else { " " }, followed),
     span(window, if is_followed { followed } else { Style {} }),
-    span(verdict.pad_start(9), if trip.is_on_time() { good } else { bad }),
-    span((if rain > 0 { "☂{rain}" } else { "" }).pad_start(5), rain_style(rain)),
-    span(change.pad_start(5), if delay > 0 { bad } else { good }),
+    span(verdict.pad_start(verdict_width), if trip.is_on_time() { good } else { bad }),
+    span((if rain > 0 { "☂{rain}" } else { "" }).pad_start(rain_width), rain_style(rain)),
+    span(change.pad_start(change_width), if delay > 0 { bad } else { good }),
   ]
 }
