@@ -102,22 +102,22 @@ fn numbers_in(timetable: Timetable) -> Numbers {
 }
 
 // A model of the editor. `past` has the numbers and the cursor from before each edit, and
-// `before_run` has the numbers and the past from before a run that's still going.
+// `before_open` has the numbers and the past from before an edit that's still open.
 type Table {
   numbers: Numbers,
   row: Int = 0,
   column: Int = 0,
   previous: Numbers? = none,
   past: Past = [],
-  before_run: (Numbers, Past)? = none,
+  before_open: (Numbers, Past)? = none,
 }
 
 type Past = List<(Numbers, Int, Int)>
 
-// It's as if the run so far had never been, and this were its only change.
+// It's as if the open edit so far had never been, and this were its only change.
 fn Table.write(edit self, minutes: Minute) {
-  if @before_run is some((numbers, past)) { (@numbers, @past) = (numbers, past) }
-  @before_run = (@numbers, @past)
+  if @before_open is some((numbers, past)) { (@numbers, @past) = (numbers, past) }
+  @before_open = (@numbers, @past)
   @previous = @numbers
   if @numbers[@row][@column] != minutes { @past.push((@numbers, @row, @column)) }
   @numbers[@row][@column] = minutes
@@ -138,7 +138,7 @@ test "an edit changes only the number under the cursor, and is compared with wha
         from = (model.row, model.column)
         model.row = (model.row + rows).clamp(0, 3)
         model.column = (model.column + stops).clamp(0, model.numbers[model.row].size - 1)
-        if (model.row, model.column) != from { model.before_run = none }
+        if (model.row, model.column) != from { model.before_open = none }
       }
       :nudge(minutes, after) => {
         now += 500ms * after
@@ -149,7 +149,7 @@ test "an edit changes only the number under the cursor, and is compared with wha
       :digit(digit, after) => {
         now += 500ms * after
         editor.type_digit(digit, now)
-        if after >= 3 { model.before_run = none }
+        if after >= 3 { model.before_open = none }
         if first is some(tens) and tens < 6 and after < 3 {
           model.write(tens * 10 + digit)
         } else {
@@ -159,7 +159,7 @@ test "an edit changes only the number under the cursor, and is compared with wha
       }
       :undo => {
         editor.undo()
-        model.before_run = none
+        model.before_open = none
         if model.past.pop() is some((numbers, row, column)) {
           model = Table { ..model, numbers, row, column, previous: model.numbers }
         }

@@ -113,9 +113,10 @@ pub fn Game.change(edit self, change: fn(edit Editor, Level)) {
   attempt.best = best_after(levels.all[@level_index], attempt.best, attempt.editor.timetable)
 }
 
-// Puts the open level's best back as one edit, if the level has been won. It ends a run either way.
+// Puts the open level's best back as one edit, if the level has been won. It closes any open edit
+// either way.
 pub fn Game.bring_back_best(edit self) {
-  @attempts[@level_index].editor.end_run()
+  @attempts[@level_index].editor.close_edit()
   best = @attempts[@level_index].best else return
   @change((edit editor, _) => editor.change_to(best))
 }
@@ -137,6 +138,6 @@ pub fn Game.is_on_last_level(self) -> Bool { @level_index == levels.all.size - 1
 pub fn Game.open_level(edit self, index: Size) {
   require index < levels.all.size
 
-  @attempts[@level_index].editor.end_run()
+  @attempts[@level_index].editor.close_edit()
   @level_index = index
 }

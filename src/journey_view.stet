@@ -1,10 +1,9 @@
 // The trip that the player is following, leg by leg.
 import extra/term_ui as ui
-import extra/tui { Run }
 import ./clock { hour, time_text }
 import ./game { Game }
 import ./level { Trip }
-import ./styles { bad, heading, line_style, muted, rain_style, span }
+import ./styles { Span, bad, heading, line_style, muted, rain_style, span }
 
 // Each leg has a row, unless that would take more than `leg_rows`.
 pub fn show(game: Game, leg_rows: Int) {
@@ -29,13 +28,13 @@ pub fn show(game: Game, leg_rows: Int) {
 }
 
 // Takes half a row, which leaves room for just the rain.
-fn short_leg(trip: Trip, at: Size) -> List<Run> {
+fn short_leg(trip: Trip, at: Size) -> List<Span> {
   rain = trip.gap_before(at).in_rain
   leg_cells(trip, at)
     + [span((if rain > 0 { "  ☂{rain}" } else { "" }).pad_end(7), rain_style(rain))]
 }
 
-fn leg_cells(trip: Trip, at: Size) -> List<Run> {
+fn leg_cells(trip: Trip, at: Size) -> List<Span> {
   leg = trip.journey.legs[at]
   (means, style) = match leg.link.bus {
     some(bus) => (bus.line.title, line_style(bus.line))
@@ -50,9 +49,9 @@ fn leg_cells(trip: Trip, at: Size) -> List<Run> {
   ]
 }
 
-fn remarks(trip: Trip, at: Size) -> List<Run> {
+fn remarks(trip: Trip, at: Size) -> List<Span> {
   gap = trip.gap_before(at)
-  var cells = List<Run>()
+  var cells = List<Span>()
   if gap.changing > 0 { cells.push(span("  {gap.changing} to change", muted)) }
   if gap.in_rain > 0 {
     cells.push(span("  ☂{gap.in_rain}", rain_style(gap.in_rain)))

@@ -7,31 +7,31 @@ import ./autosave { Autosave }
 import ./view { App }
 import ./warnings { Warnings }
 
-pub type Way = quit | suspend
-pub data Leaving { way: Way, deadline: MonotonicTime }
+pub type Request = quit | suspend
+pub data Leaving { request: Request, deadline: MonotonicTime }
 
 // Returns whether the rest of the view is to be kept from this key.
 pub fn take_key(edit app: App, event: tui.Event) -> Bool {
   if event is :key(:char('c'), :ctrl) { return false }
 
   // After `q` in the box that asks, its other keys still work.
-  if app.leaving?.way == :quit and app.dialog == :quitting { app.leaving = none }
+  if app.leaving?.request == :quit and app.dialog == :quitting { app.leaving = none }
 
   // With a fast disk the game would be gone by now, so these keys aren't meant for it, apart from
   // a `y` that's typed ahead of the question.
   if app.leaving is some(leaving) {
-    if leaving.way is :quit and event is :key(:char('y'), :plain) { ui.quit() }
+    if leaving.request is :quit and event is :key(:char('y'), :plain) { ui.quit() }
     return true
   }
 
-  way: Way = match event {
+  request: Request = match event {
     :key(:char('q'), :plain) => :quit
     :key(:char('z'), :ctrl) => :suspend
     else => return false
   }
 
   Autosave.retry()
-  app.leaving = Leaving { way, deadline: Clock.monotonic() + autosave.patience }
+  app.leaving = Leaving { request, deadline: Clock.monotonic() + autosave.patience }
   leave_if_ready(edit app)
   true
 }
@@ -42,10 +42,10 @@ pub fn keep_trying(edit app: App) {
 }
 
 fn leave_if_ready(edit app: App) {
-  Leaving { way, deadline } = app.leaving else return
+  Leaving { request, deadline } = app.leaving else return
   if Autosave.is_busy() and Clock.monotonic() < deadline { return }
   app.leaving = none
-  match way {
+  match request {
     :suspend => suspend()
     :quit => if would_lose_work(app) { app.dialog = :quitting } else { ui.quit() }
   }

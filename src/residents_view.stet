@@ -1,10 +1,10 @@
 // The table of residents, which says how each one's two trips go.
 import extra/term_ui as ui
-import extra/tui { Run, Style }
+import extra/tui { Style }
 import ./clock { time_text }
 import ./game { Game }
 import ./level { Trip }
-import ./styles { bad, followed, good, heading, muted, rain_style, span, strong }
+import ./styles { Span, bad, followed, good, heading, muted, rain_style, span, strong }
 
 // A row has a resident's name and stops, and then each of their trips.
 const name_width = 5
@@ -40,7 +40,7 @@ pub fn show(game: Game) {
 }
 
 // `earlier` is the same trip before the last edit.
-fn trip_cells(trip: Trip, earlier: Trip, is_followed: Bool) -> List<Run> {
+fn trip_cells(trip: Trip, earlier: Trip, is_followed: Bool) -> List<Span> {
   margin = (trip.window.due - trip.arrives()).abs()
   verdict = if not trip.is_on_time() {
     "{margin} late"

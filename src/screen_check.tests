@@ -23,16 +23,16 @@ pub fn expect_true_screen(game: Game, frame: Frame) {
 // In the table of residents, being late or delayed is red, and being in time or sooner is green.
 fn expect_true_colors(frame: Frame) {
   for row in frame.runs() {
-    for run in row {
-      words = run.text.words().list()
-      if run.style == styles.good {
+    for span in row {
+      words = span.text.words().list()
+      if span.style == styles.good {
         expect not words.any(word => word == "late" or word.starts_with("+"))
       } else {
-        expect not words.has("early") and not run.text.contains("on time")
+        expect not words.has("early") and not span.text.contains("on time")
       }
 
-      if words.has("late") { expect run.style == styles.bad }
-      if run.style == styles.bad { expect not words.any(word => word.starts_with("-")) }
+      if words.has("late") { expect span.style == styles.bad }
+      if span.style == styles.bad { expect not words.any(word => word.starts_with("-")) }
     }
   }
 }

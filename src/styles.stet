@@ -1,6 +1,6 @@
 // The colors of the screen, and short ways to write text in them.
 import extra/term_ui as ui
-import extra/tui { Color, Run, Style }
+import extra/tui { Color, Style }
 import ./town { Line }
 
 pub const muted = Style { dim: true }
@@ -21,7 +21,10 @@ table line_color(line: Line) -> Color {
 
 pub fn line_style(line: Line) -> Style { Style { color: line_color(line), bold: true } }
 
-pub fn span(text: Str, style: Style = Style {}) -> Run { Run { text, style } }
+// A piece of text in one style. In this game, a run is a bus's.
+pub type Span = tui.Run
+
+pub fn span(text: Str, style: Style = Style {}) -> Span { Span { text, style } }
 
 // A wait of ten minutes is a soaking.
 pub fn rain_style(minutes: Int) -> Style {

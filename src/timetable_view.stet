@@ -5,7 +5,7 @@ import ./clock { minute_text }
 import ./editor { Editor }
 import ./fleet
 import ./level { Level }
-import ./styles { bad, editable, heading, line_style, muted, selected, span }
+import ./styles { Span, bad, editable, heading, line_style, muted, selected, span }
 import ./timetable { Direction, Run, Service }
 
 // Room for a route's name and four stops.
@@ -40,8 +40,8 @@ fn fleet_note(service: Service, direction: Direction) -> Text {
   }
 }
 
-fn stop_cells(run: Run, cursor: Size?) -> List<tui.Run> {
-  var cells = List<tui.Run>()
+fn stop_cells(run: Run, cursor: Size?) -> List<Span> {
+  var cells = List<Span>()
   for at, stop in run.stops {
     if at > 0 { cells.push(span(" ▸ ", line_style(run.line))) }
     cells.push(span(stop.title.pad_end(7)))

@@ -33,9 +33,9 @@ test "being on time with too many buses isn't shown as a win" {
 }
 
 test "with too many buses, the routes that need a second are marked" {
-  marked = frame_after(2, "15").runs().flat_map(row => row.filter(run => run.style == styles.bad))
-  expect marked.any(run => run.text.contains("2 buses"))
-  expect not marked.any(run => run.text.contains("1 bus"))
+  marked = frame_after(2, "15").runs().flat_map(row => row.filter(span => span.style == styles.bad))
+  expect marked.any(span => span.text.contains("2 buses"))
+  expect not marked.any(span => span.text.contains("1 bus"))
 }
 
 test "each edit shows who's sooner, who's later and who's in the rain" {
