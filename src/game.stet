@@ -1,12 +1,16 @@
 // A sitting of the game: the player's timetable for each level, and the best that has won each.
 import ./editor { Editor }
-import ./level { Award, Level }
+import ./level { Award, Level, TripId }
 import ./levels
 import ./progress { LevelProgress, Progress, fit, times_of }
 import ./timetable { Timetable }
 
-// `followed` counts through the trips, of which each resident has two.
-pub data Attempt { editor: Editor, best: Timetable? = none, followed: Size = 0 }
+// `followed` is the trip that's shown in full.
+pub data Attempt {
+  editor: Editor,
+  best: Timetable? = none,
+  followed: TripId = TripId { resident: 0, commute: :to_work },
+}
 
 // Returns a level's best, once this timetable has been on its screen too.
 fn best_after(level: Level, best: Timetable?, timetable: Timetable) -> Timetable? {
@@ -121,16 +125,12 @@ pub fn Game.bring_back_best(edit self) {
   @change((edit editor, _) => editor.change_to(best))
 }
 
-// The resident whose trip is shown in full, and which of their two trips it is.
-pub fn Game.followed(self) -> (Size, Size) {
-  trip = @attempts[@level_index].followed
-  (trip / 2, trip % 2)
-}
+pub fn Game.followed(self) -> TripId { @attempts[@level_index].followed }
 
 pub fn Game.follow_next(edit self, step: Int) {
-  trips = @level().residents.size * 2
-  edit attempt = @attempts[@level_index]
-  attempt.followed = (attempt.followed + step).floor_mod(trips)
+  ids = @level().trip_ids()
+  at = ids.find(@followed()) else panic("the followed trip is one of its level's")
+  @attempts[@level_index].followed = ids[(at + step).floor_mod(ids.size)]
 }
 
 pub fn Game.is_on_last_level(self) -> Bool { @level_index == levels.all.size - 1 }

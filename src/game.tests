@@ -56,7 +56,7 @@ test "a best that a later version's level doesn't let win is dropped" {
   level.residents[0].evening.due = 17 * 60 + 50
   attempt = Attempt.restore(level, saved(red_back_at(43), best: red_back_at(43)))
   expect attempt.editor.timetable == red_back_at(43) and attempt.best is none
-  expect level.trips(attempt.editor.timetable)[0][1].arrives() == 17 * 60 + 51
+  expect level.trips(attempt.editor.timetable)[0].home_again.arrives() == 17 * 60 + 51
 }
 
 test "a saved timetable that a later version's level lets win is its best" {

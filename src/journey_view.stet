@@ -2,14 +2,14 @@
 import extra/term_ui as ui
 import ./clock { hour, time_text }
 import ./game { Game }
-import ./level { Trip }
+import ./level { Trip, trip_in }
 import ./styles { Span, bad, heading, line_style, muted, rain_style, span }
 
 // Each leg has a row, unless that would take more than `leg_rows`.
 pub fn show(game: Game, leg_rows: Int) {
-  (at, way) = game.followed()
-  resident = game.level().residents[at]
-  trip = game.level().trips(game.editor().timetable)[at][way]
+  resident = game.level().residents[game.followed().resident]
+  days = game.level().trips(game.editor().timetable)
+  trip = trip_in(days, game.followed())
   start = "at {trip.from.title} from {time_text(trip.window.ready)}"
   end = "due at {trip.to.title} by {time_text(trip.window.due)}"
   heading([(0, "{resident.name} the {resident.job}: {start}, {end}")])

@@ -113,14 +113,50 @@ fn plan_trip(links: [Link], from: Stop, to: Stop, window: Window) -> Trip {
   Trip { from, to, window, journey }
 }
 
-// Returns each resident's trip to work and then their trip home.
-pub fn Level.trips(self, timetable: Timetable) -> List<[Trip; 2]> {
+// A resident's two trips.
+pub data Day { to_work: Trip, home_again: Trip }
+
+pub type Commute = to_work | home_again
+
+// Names one of a level's trips, whatever the timetable. `resident` is a position in its list.
+pub data TripId { resident: Size, commute: Commute }
+
+// `days` is what `Level.trips` returned.
+pub fn trip_in(days: [Day], id: TripId) -> read Trip {
+  match id.commute {
+    :to_work => days[id.resident].to_work
+    :home_again => days[id.resident].home_again
+  }
+}
+
+// Lists the trips as the table of residents does, row by row.
+pub fn Level.trip_ids(self) -> List<TripId> {
+  claim every id: TripId { result.has(id) == (id.resident < @residents.size) }
+
+  var ids = List<TripId>()
+  for resident in 0..@residents.size {
+    ids.push(TripId { resident, commute: :to_work })
+    ids.push(TripId { resident, commute: :home_again })
+  }
+
+  ids
+}
+
+// Returns each resident's day.
+pub fn Level.trips(self, timetable: Timetable) -> List<Day> {
   // Each is the best journey that this timetable and the level's footpaths allow.
   claim result.size == @residents.size
   claim every at, resident in @residents {
-    is_best(result[at][0], timetable, @footpaths, resident.home, resident.work, resident.morning)
+    is_best(
+      result[at].to_work,
+      timetable,
+      @footpaths,
+      resident.home,
+      resident.work,
+      resident.morning,
+    )
       and is_best(
-        result[at][1],
+        result[at].home_again,
         timetable,
         @footpaths,
         resident.work,
@@ -130,17 +166,17 @@ pub fn Level.trips(self, timetable: Timetable) -> List<[Trip; 2]> {
   }
 
   links = network.links(timetable, @footpaths)
-  @residents.map(resident => [
-    plan_trip(links, resident.home, resident.work, resident.morning),
-    plan_trip(links, resident.work, resident.home, resident.evening),
-  ])
+  @residents.map(resident => Day {
+    to_work: plan_trip(links, resident.home, resident.work, resident.morning),
+    home_again: plan_trip(links, resident.work, resident.home, resident.evening),
+  })
 }
 
 pub fn Level.total_minutes(self, timetable: Timetable) -> Int {
-  claim result
-    == @trips(timetable).sum(day => minutes_from_ready(day[0]) + minutes_from_ready(day[1]))
+  claim result == @trips(timetable)
+    .sum(day => minutes_from_ready(day.to_work) + minutes_from_ready(day.home_again))
 
-  @trips(timetable).sum(day => day[0].minutes() + day[1].minutes())
+  @trips(timetable).sum(day => day.to_work.minutes() + day.home_again.minutes())
 }
 
 // The total that earns a star.
@@ -152,7 +188,7 @@ pub fn Level.is_won_by(self, timetable: Timetable) -> Bool {
       and can_all_be_on_time(self, timetable))
 
   fleet.buses_needed(timetable) <= @buses
-    and @trips(timetable).all(day => day[0].is_on_time() and day[1].is_on_time())
+    and @trips(timetable).all(day => day.to_work.is_on_time() and day.home_again.is_on_time())
 }
 
 // From worst to best.

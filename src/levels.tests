@@ -39,8 +39,8 @@ test "Dev and Elsa can't both get to work unless a bus is held" {
     for blue in 0..60 {
       timetable[0].out.departs = red
       timetable[1].out.departs = blue
-      trips = hold_that_bus.trips(timetable)
-      expect not (trips[0][0].is_on_time() and trips[1][0].is_on_time())
+      days = hold_that_bus.trips(timetable)
+      expect not (days[0].to_work.is_on_time() and days[1].to_work.is_on_time())
     }
   }
 }

@@ -1,5 +1,5 @@
 // Puts what an edit did to the residents into a sentence or two.
-import ./level { Level, Trip }
+import ./level { Commute, Day, Level, Trip, TripId, trip_in }
 import ./timetable { Timetable }
 
 type Change { name: Text, place: Text, before: Trip, after: Trip }
@@ -22,34 +22,28 @@ pub fn describe(level: Level, before: Timetable, after: Timetable) -> Text {
 type Headlines { gain: Change?, loss: Change? }
 
 fn headlines(level: Level, before: Timetable, after: Timetable) -> Headlines {
-  spec old_trips = level.trips(before)
-  spec new_trips = level.trips(after)
+  spec old_days = level.trips(before)
+  spec new_days = level.trips(after)
 
   // What's reported is a resident's own trip, and it really did get sooner, or later.
   claim if result.gain is some(gain) {
-    is_real(gain, level, old_trips, new_trips) and delay_of(gain) < 0
+    is_real(gain, level, old_days, new_days) and delay_of(gain) < 0
   }
 
   claim if result.loss is some(loss) {
-    is_real(loss, level, old_trips, new_trips) and delay_of(loss) > 0
+    is_real(loss, level, old_days, new_days) and delay_of(loss) > 0
   }
 
   // No trip gained or lost more than that. So if nothing is reported, no arrival changed.
-  claim every at in 0..level.residents.size {
-    every way in 0..2 {
+  claim every id: TripId {
+    if id.resident < level.residents.size {
       delay_of(result.gain)
-        <= new_trips[at][way].journey.end.time - old_trips[at][way].journey.end.time
+        <= trip_of(new_days, id).journey.end.time - trip_of(old_days, id).journey.end.time
         <= delay_of(result.loss)
     }
   }
 
   changes = changes_between(level, before, after)
-  prove every at in 0..level.residents.size {
-    every way in 0..2 {
-      is_about(changes[at * 2 + way], level, old_trips, new_trips, at, way)
-    }
-  }
-
   Headlines {
     gain: changes.filter(change => change.delay() < 0).min_by(change => change.delay()),
     loss: changes.filter(change => change.delay() > 0).min_by(change => -change.delay()),
@@ -57,30 +51,24 @@ fn headlines(level: Level, before: Timetable, after: Timetable) -> Headlines {
 }
 
 fn changes_between(level: Level, before: Timetable, after: Timetable) -> List<Change> {
-  claim result.size == level.residents.size * 2
-  claim every i, change in result {
-    is_about(change, level, level.trips(before), level.trips(after), i / 2, i % 2)
+  claim result.size == level.trip_ids().size
+  claim every at, id in level.trip_ids() {
+    is_about(result[at], level, level.trips(before), level.trips(after), id)
   }
 
-  old_trips = level.trips(before)
-  new_trips = level.trips(after)
-  var changes = List<Change>()
-  for at, resident in level.residents {
-    invariant every i, change in changes {
-      is_about(change, level, old_trips, new_trips, i / 2, i % 2)
-    }
+  old_days = level.trips(before)
+  new_days = level.trips(after)
+  level.trip_ids().map(id => Change {
+    name: level.residents[id.resident].name,
+    place: destination(id.commute),
+    before: trip_in(old_days, id),
+    after: trip_in(new_days, id),
+  })
+}
 
-    for way, place in ["to work", "home"] {
-      changes.push(Change {
-        name: resident.name,
-        place,
-        before: old_trips[at][way],
-        after: new_trips[at][way],
-      })
-    }
-  }
-
-  changes
+table destination(commute: Commute) -> Str {
+  :to_work    => "to work"
+  :home_again => "home"
 }
 
 fn complaint(change: Change) -> Text {
@@ -99,30 +87,25 @@ spec fn delay_of(reported: Change?) -> Int {
   change.after.journey.end.time - change.before.journey.end.time
 }
 
-spec fn is_real(
-  change: Change,
-  level: Level,
-  old_trips: [[Trip; 2]],
-  new_trips: [[Trip; 2]],
-) -> Bool {
-  any at in 0..level.residents.size {
-    any way in 0..2 { is_about(change, level, old_trips, new_trips, at, way) }
-  }
+spec fn trip_of(days: [Day], id: TripId) -> Trip {
+  if id.commute is :to_work { days[id.resident].to_work } else { days[id.resident].home_again }
 }
 
-// Says whether `change` is this resident's trip to work, if `way` is 0, or their trip home.
+spec fn is_real(change: Change, level: Level, old_days: [Day], new_days: [Day]) -> Bool {
+  any id: TripId { is_about(change, level, old_days, new_days, id) }
+}
+
+// Says whether `change` is about this trip.
 spec fn is_about(
   change: Change,
   level: Level,
-  old_trips: [[Trip; 2]],
-  new_trips: [[Trip; 2]],
-  at: Int,
-  way: Int,
+  old_days: [Day],
+  new_days: [Day],
+  id: TripId,
 ) -> Bool {
-  0 <= at < min(level.residents.size, min(old_trips.size, new_trips.size))
-    and 0 <= way < 2
-    and change.name == level.residents[at].name
-    and change.place == (if way == 0 { "to work" } else { "home" })
-    and change.before == old_trips[at][way]
-    and change.after == new_trips[at][way]
+  id.resident < min(level.residents.size, min(old_days.size, new_days.size))
+    and change.name == level.residents[id.resident].name
+    and change.place == (if id.commute is :to_work { "to work" } else { "home" })
+    and change.before == trip_of(old_days, id)
+    and change.after == trip_of(new_days, id)
 }

@@ -5,6 +5,7 @@ import extra/term_ui as ui
 import extra/tui { Frame }
 import ./dialog_view { Dialog }
 import ./keyboard { back_tab, down, escape, left, right, up }
+import ./level { TripId }
 import ./levels
 import ./screen_check { expect_true_screen }
 import ./timetable { Timetable }
@@ -48,7 +49,7 @@ pub data State {
   timetable: Timetable,
   row: Int,
   column: Int,
-  followed: Int,
+  followed: TripId,
   dialog: Dialog?,
   has_quit: Bool,
 }
@@ -61,7 +62,7 @@ pub fn Player.state(self) -> State {
     timetable: game.editor().timetable,
     row: cursor.service * 2 + Int(cursor.direction),
     column: cursor.stop,
-    followed: game.attempts[game.level_index].followed,
+    followed: game.followed(),
     dialog: @app.dialog,
     has_quit: @session.has_quit(),
   }

@@ -3,7 +3,7 @@ import extra/term_ui as ui
 import extra/tui { Style }
 import ./clock { time_text }
 import ./game { Game }
-import ./level { Trip }
+import ./level { Commute, Trip, TripId, trip_in }
 import ./styles { Span, bad, followed, good, heading, muted, rain_style, span, strong }
 
 // A row has a resident's name and stops, and then each of their trips.
@@ -20,7 +20,7 @@ const trip_width = mark_width + times_width + verdict_width + rain_width + chang
 
 pub fn show(game: Game) {
   level = game.level()
-  trips = level.trips(game.editor().timetable)
+  days = level.trips(game.editor().timetable)
   earlier = level.trips(game.editor().previous else game.editor().timetable)
 
   // A heading's space goes above the mark, so its title begins above the trip's times.
@@ -31,8 +31,10 @@ pub fn show(game: Game) {
       span(resident.name.pad_end(name_width), strong),
       span("{resident.home.title}-{resident.work.title}".pad_end(stops_width), muted),
     ].list()
-    for way, trip in trips[at] {
-      cells.append(trip_cells(trip, earlier[at][way], is_followed: game.followed() == (at, way)))
+    for commute in Commute.all {
+      id = TripId { resident: at, commute }
+      is_followed = game.followed() == id
+      cells.append(trip_cells(trip_in(days, id), trip_in(earlier, id), is_followed))
     }
 
     ui.styled_text(cells, wraps: false)

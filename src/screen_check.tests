@@ -1,6 +1,7 @@
 // Holds a frame of the board to what src/screen_model.tests says it should show.
 import extra/tui { Frame }
 import ./game { Game }
+import ./level { trip_in }
 import ./screen_model { expected_rows, words_of }
 import ./styles
 
@@ -11,8 +12,8 @@ pub fn expect_true_screen(game: Game, frame: Frame) {
   timetable_row = rows.find("Timetable Round trip") else panic("there's no timetable")
   title = rows[0].trim_prefix("{game.level_index + 1}. ")
   (level, editor) = (game.level(), game.editor())
-  followed = game.attempts[game.level_index].followed
-  legs = level.trips(editor.timetable)[followed / 2][followed % 2].journey.legs.size
+  followed = game.followed()
+  legs = trip_in(level.trips(editor.timetable), followed).journey.legs.size
   pairs_legs = legs > rows_for_legs(frame)
   expect [Text(title)] + rows[timetable_row..rows.size - 1]
     == expected_rows(level, editor.previous, editor.timetable, followed, pairs_legs)

@@ -1,6 +1,6 @@
 // What the screen should say, worked out from the timetable's numbers. All that it takes from the
 // game is where and when each leg begins and ends, which is proved to be the best way to go.
-import ./level { Level, Trip }
+import ./level { Level, Trip, TripId }
 import ./planner { Leg }
 import ./timetable { Service, Timetable }
 import ./town { Stop }
@@ -97,7 +97,8 @@ fn Story.held(self) -> Int { @stages.sum(stage => stage.held) }
 
 // Each resident's trip to work, and then their trip home.
 fn stories(level: Level, timetable: Timetable) -> List<Story> {
-  level.trips(timetable).flat_map(day => [story(timetable, day[0]), story(timetable, day[1])])
+  level.trips(timetable)
+    .flat_map(day => [story(timetable, day.to_work), story(timetable, day.home_again)])
 }
 
 fn round_trip(service: Service) -> Int {
@@ -200,16 +201,17 @@ fn news(level: Level, earlier: [Story], told: [Story]) -> Text {
 }
 
 // The words of each row from the timetable's heading down to the news, after the title bar's.
-// `before` is the timetable before the last edit, and `followed` counts through the trips.
+// `before` is the timetable before the last edit.
 pub fn expected_rows(
   level: Level,
   before: Timetable?,
   timetable: Timetable,
-  followed: Size,
+  followed: TripId,
   pairs_legs: Bool,
 ) -> List<Text> {
   told = stories(level, timetable)
   earlier = stories(level, before else timetable)
+  followed_story = followed.resident * 2 + if followed.commute is :to_work { 0 } else { 1 }
   var rows: List<Text> = [
     "{level.title} {standing(level, timetable, told)}",
     "Timetable Round trip",
@@ -224,17 +226,17 @@ pub fn expected_rows(
   rows.push("Residents To work Home again")
   for at, resident in level.residents {
     var row = "{resident.name} {resident.home.title}-{resident.work.title}"
-    for way, window in [resident.morning, resident.evening] {
-      trip = at * 2 + way
-      row.add(if trip == followed { " ›" } else { " " })
+    for half, window in [resident.morning, resident.evening] {
+      trip = at * 2 + half
+      row.add(if trip == followed_story { " ›" } else { " " })
       row.add(trip_cells(window.ready, window.due, told[trip], earlier[trip]))
     }
 
     rows.push(row)
   }
 
-  resident = level.residents[followed / 2]
-  (from, to, window) = if followed % 2 == 0 {
+  resident = level.residents[followed.resident]
+  (from, to, window) = if followed.commute is :to_work {
     (resident.home, resident.work, resident.morning)
   } else {
     (resident.work, resident.home, resident.evening)
@@ -244,7 +246,7 @@ pub fn expected_rows(
   rows.push(
     "{resident.name} the {resident.job}: {start}, due at {to.title} by {of_day(window.due)}"
   )
-  for stages in told[followed].stages.chunks(if pairs_legs { 2 } else { 1 }) {
+  for stages in told[followed_story].stages.chunks(if pairs_legs { 2 } else { 1 }) {
     rows.push(if pairs_legs { paired_row(stages) } else { leg_row(stages[0]) })
   }
 

@@ -4,7 +4,7 @@ import extra/tui { Style }
 import ./autosave { Autosave }
 import ./fleet
 import ./game { Game }
-import ./level { Award, Level }
+import ./level { Award, Level, trip_in }
 import ./styles
 import ./timetable { Timetable }
 
@@ -37,11 +37,11 @@ fn standing(level: Level, timetable: Timetable) -> Text {
   minutes = level.total_minutes(timetable)
   match level.award(timetable) {
     :nothing => {
-      trips = level.trips(timetable)
-      on_time = trips.sum(day => day.count(trip => trip.is_on_time()))
+      (days, ids) = (level.trips(timetable), level.trip_ids())
+      on_time = ids.count(id => trip_in(days, id).is_on_time())
       buses = fleet.buses_needed(timetable)
       warning = if buses > level.buses { "TOO MANY BUSES: " } else { "Buses: " }
-      "On time: {on_time} of {trips.size * 2}   {warning}{buses} of {level.buses}"
+      "On time: {on_time} of {ids.size}   {warning}{buses} of {level.buses}"
     }
     :tick => "✓ Everyone makes it! {minutes} min in all, ★ at {level.record()}"
     :star if minutes < level.record() => "★ Everyone makes it, in a new record of {minutes} min!"

@@ -4,6 +4,7 @@ import ./autosave { Autosave, Outbox }
 import ./clock { Minute }
 import ./dialog_view { Dialog }
 import ./keyboard { back_tab, down, escape, left, right, up }
+import ./level { TripId }
 import ./levels
 import ./player { Player, State, first_level_won, frame_after, news_in, screen_after }
 import ./screen_model { words_of }
@@ -50,8 +51,8 @@ test "each key in README.md does what it says there, and nothing else" {
     (["-"], start.with_number(19)),
     (["]"], start.with_number(25)),
     (["["], start.with_number(15)),
-    (["\t"], State { ..start, followed: 6 }),
-    ([back_tab], State { ..start, followed: 4 }),
+    (["\t"], State { ..start, followed: TripId { resident: 3, commute: :to_work } }),
+    ([back_tab], State { ..start, followed: TripId { resident: 2, commute: :to_work } }),
     (["u"], start.with_number(31)),
     (["r"], State { ..start, timetable: levels.all[6].first_timetable() }),
     (["b"], State { ..start, timetable: levels.all[6].solution }),

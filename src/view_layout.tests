@@ -112,7 +112,7 @@ const five_legs: List<List<Minute>> = [
 
 test "the longest journeys fit at every height" {
   (rows, resident, legs) = each((six_legs, 3, 6), (five_legs, 4, 5))
-  expect levels.all[7].trips(timed(7, rows))[resident][0].journey.legs.size == legs
+  expect levels.all[7].trips(timed(7, rows))[resident].to_work.journey.legs.size == legs
   var player = Player.on_level(7)
   player.change_to(timed(7, rows))
   player.follow_every_trip_at_every_height()
